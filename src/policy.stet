@@ -1,0 +1,87 @@
+// Decides which process, if any, a sample calls for stopping.
+import ./sample { Kib, Member, ProcessId, Sample }
+
+// `hard` is the ceiling for the whole tree, and `main` is the main process's own limit.
+pub data Limits { hard: Kib, main: Kib? = none }
+
+pub type Reason = over_ceiling | no_helper_left | over_own_limit
+pub data Verdict { victim: Member, reason: Reason }
+
+// Returns the next process to stop. `unstoppable` has those that this program has tried and failed
+// to stop, which would otherwise be chosen forever.
+pub fn choose_victim(sample: Sample, limits: Limits, unstoppable: [ProcessId]) -> Verdict? {
+  claim if result is some(verdict) { is_justified(verdict, sample, limits, unstoppable) }
+
+  // A helper that the user asked to keep is never chosen.
+  claim if result is some(verdict) { verdict.victim.role is not :kept }
+
+  // No excess is let pass while there's a process that may be stopped for it.
+  claim if result is none {
+    every member in sample.members {
+      unstoppable.has(member.id) or member.role is :kept or not is_over_ceiling(sample, limits)
+    }
+  }
+
+  claim every member in sample.members {
+    if member.role is :main and not unstoppable.has(member.id) and limits.main is some(limit) {
+      member.kib <= limit or (result is some(verdict) and verdict.reason is :over_own_limit)
+    }
+  }
+
+  candidates = sample.members.filter(member => not unstoppable.has(member.id))
+  if candidates.first_where(member => has_passed_own_limit(member, limits)) is some(main) {
+    return Verdict { victim: main, reason: :over_own_limit }
+  }
+
+  if sample.total_kib() <= limits.hard { return none }
+  if most_expendable(candidates) is some(helper) {
+    return Verdict { victim: helper, reason: :over_ceiling }
+  }
+
+  main = try candidates.first_where(member => member.role is :main)
+  Verdict { victim: main, reason: :no_helper_left }
+}
+
+fn has_passed_own_limit(member: Member, limits: Limits) -> Bool {
+  member.role is :main and limits.main is some(limit) and member.kib > limit
+}
+
+// Of two helpers with the same rank and size, the younger goes first, as it has less work to lose.
+fn most_expendable(members: [Member]) -> Member? {
+  helpers = members.filter(member => member.role is :expendable(_))
+  copy helpers.min_by(helper => (rank_of(helper), -helper.kib, -helper.id.start_time))
+}
+
+fn rank_of(helper: Member) -> Size {
+  :expendable(rank) = helper.role else panic("only an expendable helper has a rank")
+  rank
+}
+
+spec fn is_over_ceiling(sample: Sample, limits: Limits) -> Bool {
+  sample.members.sum(member => member.kib) > limits.hard
+}
+
+// What the specification asks of every stop.
+pub spec fn is_justified(
+  verdict: Verdict,
+  sample: Sample,
+  limits: Limits,
+  unstoppable: [ProcessId],
+) -> Bool {
+  victim = verdict.victim
+  sample.members.has(victim) and match verdict.reason {
+    :over_own_limit => victim.role is :main and limits.main is some(limit) and victim.kib > limit
+    :no_helper_left => victim.role is :main
+      and is_over_ceiling(sample, limits)
+      and every other in sample.members {
+        other.role is not :expendable(_) or unstoppable.has(other.id)
+      }
+    :over_ceiling => victim.role is :expendable(rank)
+      and is_over_ceiling(sample, limits)
+      and every other in sample.members {
+        if other.role is :expendable(other_rank) and not unstoppable.has(other.id) {
+          rank < other_rank or (rank == other_rank and victim.kib >= other.kib)
+        }
+      }
+  }
+}

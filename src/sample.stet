@@ -1,0 +1,23 @@
+// One measurement of the tree: which processes are in it, and what each is charged.
+
+// An amount of memory in units of 1,024 bytes, as /proc counts it. In bytes, it fits in an Int.
+pub type Kib = Int where 0 <= it < 1 << 53
+
+// Names one process for good, since its pid alone may be given to another once it has ended.
+pub data ProcessId { pid: Int, start_time: Int }
+
+// Expendable helpers with a lower rank are given up first.
+pub type Role = main | kept | expendable(rank: Size)
+
+pub data Member {
+  id: ProcessId,
+  name: Text,
+  role: Role,
+  kib: Kib,
+  // Its proportional size is hidden from this user, so it's charged for every resident page.
+  is_estimate: Bool = false,
+}
+
+pub data Sample { members: List<Member> = [] }
+
+pub fn Sample.total_kib(self) -> Int { @members.sum(member => member.kib) }
