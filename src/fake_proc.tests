@@ -1,0 +1,31 @@
+// Writes the files of /proc on a fake disk. A process's start time is its pid unless it's given.
+import io
+
+pub fn stat_line(
+  pid: Int,
+  name: Str,
+  parent: Int,
+  state: Str = "S",
+  threads: Int = 1,
+  flags: Int = 0,
+  start_time: Int? = none,
+) -> Text {
+  "{pid} ({name}) {state} {parent} 7 7 0 -1 {flags} 64 211 1 2 0 0 0 0 20 0 {threads} 0 "
+    + "{start_time else pid} 2654208 379 18446744073709551615 1 2 3 0 0 0 0 0 65538 1 0 0 17 0\n"
+}
+
+pub fn rollup(pss: Int, swap_pss: Int = 0) -> Text {
+  """
+    55ee64ac9000-7ffcea6f0000 ---p 00000000 00:00 0                          [rollup]
+    Rss:              900000 kB
+    Pss:                 {pss} kB
+    Pss_Dirty:           112 kB
+    Swap:             800000 kB
+    SwapPss:               {swap_pss} kB
+    """
+}
+
+pub fn write_proc_file(pid: Int, file: Str, contents: Str) {
+  io.make_folders("/proc/{pid}")
+  io.save("/proc/{pid}/{file}", contents)
+}

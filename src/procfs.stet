@@ -1,0 +1,105 @@
+// Reads what Linux says about processes in /proc. Any process may end between two reads, so that
+// is never a failure here.
+import io
+import unix { FileInfo }
+import ./sample { Kib, ProcessId }
+
+// The parts of /proc/PID/stat that this program uses.
+pub data Stat {
+  id: ProcessId,
+  name: Text,
+  parent: Int,
+  has_ended: Bool = false,
+  resident_pages: Int = 0,
+}
+
+pub data Malformed { pid: Int, file: Text }
+
+pub Malformed is Shown {
+  fn text(self) -> LogLine { "/proc/{@pid}/{@file} isn't in the expected format" }
+}
+
+// Lists every running process that this user can see.
+pub fn processes() -> List<Stat> {
+  var running = List<Stat>()
+  for name in io.list_names("/proc") {
+    pid = name.to_int() else continue
+
+    // The mount option hidepid=1 lists other users' processes, but denies their files.
+    found = stat(pid) catch io.Error { reason: :denied, .. } { continue }
+    if found is some(process) and not process.has_ended { running.push(process) }
+  }
+
+  running
+}
+
+pub fn stat(pid: Int) -> Stat? {
+  line = try read_unless_gone("/proc/{pid}/stat")
+  parse_stat(pid, line) else fail Malformed { pid, file: "stat" }
+}
+
+// Returns a process's share of the pages that it uses, in RAM or in swap, or none if it has let go
+// of its memory. Fails with :denied if this user may not inspect it.
+pub fn proportional_kib(pid: Int) -> Kib? {
+  rollup = try (read_unless_gone("/proc/{pid}/smaps_rollup") else read_any_threads_rollup(pid))
+  parse_rollup(rollup.utf8_lossy()) else fail Malformed { pid, file: "smaps_rollup" }
+}
+
+// Once a process's first thread has exited, its memory shows only under its other threads.
+fn read_any_threads_rollup(pid: Int) -> List<u8>? {
+  threads = io.list_names("/proc/{pid}/task") catch e {
+    if means_gone(e) { return none }
+    fail e
+  }
+
+  for thread in threads {
+    if read_unless_gone("/proc/{pid}/task/{thread}/smaps_rollup") is some(rollup) { return rollup }
+  }
+
+  none
+}
+
+fn read_unless_gone(path: Path) -> List<u8>? {
+  io.read(path) catch e {
+    if means_gone(e) { return none }
+    fail e
+  }
+}
+
+fn means_gone(failure: io.Error) -> Bool {
+  if failure.reason is :missing { return true }
+  cause = FileInfo.take_cause(failure.reason) else return false
+  cause.name() == "ESRCH"
+}
+
+// The name is in parentheses, and may hold any bytes, including parentheses and spaces.
+fn parse_stat(pid: Int, line: [u8]) -> Stat? {
+  (head, some(tail)) = line.cut_last(')') else return none
+  (_, some(name)) = head.cut('(') else return none
+  fields = tail.words().list()
+  state = try fields.first()
+  threads = try number_field(fields, 20)
+  Stat {
+    id: ProcessId { pid, start_time: try number_field(fields, 22) },
+    name: name.utf8_lossy(),
+    parent: try number_field(fields, 4),
+    has_ended: state[0] is 'Z' | 'X' and threads <= 1,
+    resident_pages: try number_field(fields, 24),
+  }
+}
+
+// `position` is the field's number in proc(5), where the first field after the name is 3.
+fn number_field(fields: [[u8]], position: Int) -> Int? { (try fields.get(position - 3)).to_int() }
+
+fn parse_rollup(rollup: Str) -> Kib? {
+  Kib.of((try rollup_field(rollup, "Pss:")) + (try rollup_field(rollup, "SwapPss:")))
+}
+
+fn rollup_field(rollup: Str, label: Str) -> Kib? {
+  for line in rollup.lines() {
+    amount = line.strip_prefix(label) else continue
+    return Kib.of(try (try amount.strip_suffix(" kB")).trim().to_int())
+  }
+
+  none
+}

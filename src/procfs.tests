@@ -1,0 +1,45 @@
+import system { FakeDisk }
+import ./fake_proc { rollup, stat_line, write_proc_file }
+import ./helpers { id_of }
+
+with Fs, Disk, FileInfo, FileControl = FakeDisk.new()
+
+test "no name can pass for the fields that follow it" (generated: Text) {
+  name = each("cc1", "", "a) Z 1 (b", "two\nlines", generated[..])
+  stat = parse_stat(12, stat_line(12, name, 5)) else panic("it's well formed")
+  expect (stat.id, stat.name, stat.parent) == (id_of(12), name, 5)
+  expect not stat.has_ended and stat.resident_pages == 379
+}
+
+test "only running processes are listed" {
+  write_proc_file(10, "stat", stat_line(10, "running", 1))
+  write_proc_file(11, "stat", stat_line(11, "zombie", 1, state: "Z"))
+  write_proc_file(12, "stat", stat_line(12, "threads live on", 1, state: "Z", threads: 2))
+  write_proc_file(13, "stat", stat_line(13, "hidden", 1))
+  io.make_folders("/proc/14")  // This one ended after the listing.
+  io.make_folders("/proc/sys")
+  Fs.denied = ["/proc/13/stat"]
+  expect processes().map(process => process.id.pid) == [10, 12]
+}
+
+test "a process is charged its share of RAM and of swap" {
+  write_proc_file(10, "smaps_rollup", rollup(775, swap_pss: 25))
+  expect proportional_kib(10) == 800
+  expect proportional_kib(11) is none
+}
+
+test "memory is found after the first thread has exited" {
+  for thread in [10, 11] { io.make_folders("/proc/10/task/{thread}") }
+  io.save("/proc/10/task/11/smaps_rollup", rollup(300))
+  expect proportional_kib(10) == 300
+}
+
+test "a file that can't be understood or read isn't taken for a process that ended" {
+  write_proc_file(10, "stat", "10 (cut short) S 1")
+  write_proc_file(10, "smaps_rollup", "Rss: 4 kB")
+  expect processes() fails Malformed { pid: 10, .. }
+  expect proportional_kib(10) fails Malformed { pid: 10, .. }
+
+  Fs.read.answer_next(:failed(:other))
+  expect proportional_kib(10) fails io.Error { reason: :other, .. }
+}
