@@ -4,12 +4,15 @@ import io
 import unix { FileInfo }
 import ./sample { Kib, ProcessId }
 
+const forked_without_exec = 0x40  // PF_FORKNOEXEC, among a process's flags
+
 // The parts of /proc/PID/stat that this program uses.
 pub data Stat {
   id: ProcessId,
   name: Text,
   parent: Int,
   has_ended: Bool = false,
+  has_called_exec: Bool = true,
   resident_pages: Int = 0,
 }
 
@@ -43,6 +46,12 @@ pub fn stat(pid: Int) -> Stat? {
 pub fn proportional_kib(pid: Int) -> Kib? {
   rollup = try (read_unless_gone("/proc/{pid}/smaps_rollup") else read_any_threads_rollup(pid))
   parse_rollup(rollup.utf8_lossy()) else fail Malformed { pid, file: "smaps_rollup" }
+}
+
+// Returns the sizes of the parts of a process's address space, in pages. Anyone may read them.
+pub fn page_counts(pid: Int) -> List<Int>? {
+  line = try read_unless_gone("/proc/{pid}/statm")
+  line.words().map(word => word.to_int() else fail Malformed { pid, file: "statm" })
 }
 
 // Once a process's first thread has exited, its memory shows only under its other threads.
@@ -84,6 +93,7 @@ fn parse_stat(pid: Int, line: [u8]) -> Stat? {
     name: name.utf8_lossy(),
     parent: try number_field(fields, 4),
     has_ended: state[0] is 'Z' | 'X' and threads <= 1,
+    has_called_exec: ((try number_field(fields, 9)) & forked_without_exec) == 0,
     resident_pages: try number_field(fields, 24),
   }
 }

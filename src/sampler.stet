@@ -1,0 +1,65 @@
+// Measures the tree, so that each page is counted once however many processes use it.
+import io
+import ./lineage { Lineage }
+import ./procfs { Malformed, Stat }
+import ./sample { Kib, Member, Role, Sample }
+
+pub type Sampler { lineage: Lineage, page_bytes: Int }
+
+// Call this before the command starts. It fails if /proc doesn't give proportional sizes.
+pub fn Sampler.new(own_pid: Int, page_bytes: Int) -> Sampler {
+  _ = io.read("/proc/{own_pid}/smaps_rollup")
+  Sampler { lineage: Lineage(own_pid, procfs.processes()), page_bytes }
+}
+
+// `main_pid` is none once the main process has ended.
+pub fn Sampler.measure(edit self, main_pid: Int?) -> Sample {
+  var members = List<Member>()
+
+  // Parents are read first. The other way round, a child that exits between the two reads would
+  // have its share of their pages counted, and then its parent would have all of them counted.
+  for process in @lineage.find_members(procfs.processes()) {
+    charge = @charge_for(process)
+    role: Role = if process.id.pid == main_pid { :main } else { :expendable(0) }
+    members.push(Member {
+      id: process.id,
+      name: process.name,
+      role,
+      kib: charge.kib,
+      is_estimate: charge.is_estimate,
+    })
+  }
+
+  Sample { members }
+}
+
+data Charge { kib: Kib, is_estimate: Bool = false }
+
+fn Sampler.charge_for(self, process: Stat) -> Charge {
+  if borrows_parents_memory(process) { return Charge { kib: 0 } }
+  measured = procfs.proportional_kib(process.id.pid) catch io.Error { reason: :denied, .. } {
+    kib = Kib.of(process.resident_pages * @page_bytes / 1024)
+      else fail Malformed { pid: process.id.pid, file: "stat" }
+    return Charge { kib, is_estimate: true }
+  }
+
+  // A process that is exiting has no address space, but stays in the tree until its pages are
+  // freed.
+  Charge { kib: measured else 0 }
+}
+
+// Between vfork (or posix_spawn) and exec, a child runs in its parent's address space, and /proc
+// reports the whole of it for both. It's recognized by having its parent's page counts, which are
+// read before and after, as other threads may be changing them. A forked child's counts differ from
+// the start, because fork doesn't map the pages of files.
+fn borrows_parents_memory(process: Stat) -> Bool {
+  if process.has_called_exec { return false }
+  before = procfs.page_counts(process.parent) else return false
+  own = procfs.page_counts(process.id.pid) else return false
+  after = procfs.page_counts(process.parent) else return false
+  for at, count in own {
+    if not (min(before[at], after[at]) <= count <= max(before[at], after[at])) { return false }
+  }
+
+  true
+}

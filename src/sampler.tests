@@ -1,0 +1,54 @@
+import system { FakeDisk }
+import ./fake_proc { rollup, stat_line, write_proc_file }
+
+with Fs, Disk, FileInfo, FileControl = FakeDisk.new()
+
+fn add_process(pid: Int, name: Str, parent: Int, pss: Int, flags: Int = 0) {
+  write_proc_file(pid, "stat", stat_line(pid, name, parent, flags: flags))
+  write_proc_file(pid, "smaps_rollup", rollup(pss))
+}
+
+// This program is process 10, and has started make as process 11.
+fn sampler_of_make() -> Sampler {
+  add_process(10, "treecap", parent: 1, pss: 900)
+  sampler = Sampler(10, page_bytes: 4096)
+  add_process(11, "make", parent: 10, pss: 100)
+  sampler
+}
+
+fn Sampler.charges(edit self) -> List<Int> { @measure(11).members.map(member => member.kib) }
+
+test "a sample has the tree's processes and no others" {
+  var sampler = sampler_of_make()
+  add_process(12, "cc1", parent: 11, pss: 200)
+  add_process(13, "browser", parent: 1, pss: 5000)
+  expect sampler.charges() == [100, 200]
+  expect sampler.measure(11).members.map(member => member.role) == [:main, :expendable(0)]
+}
+
+test "a process that can't be inspected is charged for all of its resident pages" {
+  var sampler = sampler_of_make()
+  Fs.denied = ["/proc/11/smaps_rollup"]
+  expect sampler.measure(11).members is [Member { kib: 1516, is_estimate: true, .. }]
+}
+
+test "a vforked child is charged nothing, and a forked one its share" {
+  var sampler = sampler_of_make()
+  add_process(12, "make", parent: 11, pss: 100, flags: 0x40)
+  add_process(13, "make", parent: 11, pss: 60, flags: 0x40)
+  write_proc_file(11, "statm", "250 175 163 121 0 76 0")
+  write_proc_file(12, "statm", "250 175 163 121 0 76 0")
+  write_proc_file(13, "statm", "250 78 66 121 0 76 0")
+  expect sampler.charges() == [100, 0, 60]
+}
+
+test "a process that is exiting is still in the tree" {
+  var sampler = sampler_of_make()
+  io.remove("/proc/11/smaps_rollup")
+  expect sampler.charges() == [0]
+}
+
+test "a machine that doesn't give proportional sizes is refused" {
+  write_proc_file(10, "stat", stat_line(10, "treecap", 1))
+  expect Sampler(10, page_bytes: 4096) fails io.Error { reason: :missing, .. }
+}
