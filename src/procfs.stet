@@ -13,6 +13,7 @@ pub data Stat {
   parent: Int,
   has_ended: Bool = false,
   has_called_exec: Bool = true,
+  is_in_foreground: Bool = false,  // Its terminal sends it Ctrl-C.
   resident_pages: Int = 0,
 }
 
@@ -94,6 +95,7 @@ fn parse_stat(pid: Int, line: [u8]) -> Stat? {
     parent: try number_field(fields, 4),
     has_ended: state[0] is 'Z' | 'X' and threads <= 1,
     has_called_exec: ((try number_field(fields, 9)) & forked_without_exec) == 0,
+    is_in_foreground: (try number_field(fields, 5)) == (try number_field(fields, 8)),
     resident_pages: try number_field(fields, 24),
   }
 }

@@ -1,0 +1,83 @@
+// Runs the user's command as a shell would: with this program's streams, terminal and signals.
+import exec { Exec }
+import sockets { SignalQueue }
+import system { FsError }
+import tasks
+import unix { SignalKind }
+import ./procfs
+
+// The signals that `Job.wait` has to be given. All but :chld are meant for the command.
+pub const caught_signals: List<SignalKind> = [:chld, :term, :int, :hup, :quit, :usr1, :usr2]
+
+// How the main process ended.
+pub type Ending = exited(code: u8) | killed(signal: u8)
+
+pub fn Ending.exit_code(self) -> u8 {
+  match self {
+    :exited(code) => code
+    :killed(signal) => 128 + signal
+  }
+}
+
+pub type StartError = not_runnable | failed(FsError)
+
+pub type Job { child: exec.Child, pub readonly ending: Ending? = none }
+
+pub fn Job.start(program: Setting, arguments: [Text]) -> Job {
+  options = exec.Start {
+    input: :inherit,
+    output: :inherit,
+    error: :inherit,
+    group: :inherit,
+    passes_inherited_fds: true,  // make's jobserver needs them.
+  }
+
+  match take exec.start(exec.any_program(program, arguments), options) {
+    :started(child) => Job { child }
+    :not_runnable => fail StartError.not_runnable
+    :failed(cause) => fail StartError.failed(cause)
+  }
+}
+
+pub fn Job.main_pid(self) -> Int? {
+  if @ending is none { Exec.pid(@child) } else { none }
+}
+
+// Passes signals on and reaps orphans for this long, or until the main process ends.
+pub fn Job.wait(edit self, signals: SignalQueue, duration: Duration) {
+  deadline = Clock.monotonic() + duration
+  while Clock.monotonic() < deadline {
+    signal = signals.next(wait: max(deadline - Clock.monotonic(), 0s)) else return
+    if signal is not :chld { @forward(signal) } else if @collect_exits() { return }
+  }
+}
+
+// Returns whether the main process has just ended.
+fn Job.collect_exits(edit self) -> Bool {
+  while Exec.reap() is :exited(_, _) | :killed(_, _) {}
+  if @ending is not none or not Exec.has_ended(@child) { return false }
+  @ending = match exec.wait_for_end(@child) {
+    :exited(code) => Ending.exited(u8(code))
+    :killed(signal) => Ending.killed(u8(signal))
+    :gone | :timed_out => panic("the child has ended, and nothing else waits for it")
+  }
+
+  true
+}
+
+fn Job.forward(self, signal: SignalKind) {
+  pid = @main_pid() else return
+
+  // A terminal sends these to its whole foreground group, and many programs take a second Ctrl-C as
+  // an order to skip their cleanup.
+  if signal is :int | :quit and is_in_foreground(pid) { return }
+
+  // This fails if the command has just ended or become another user, and then nothing can be done.
+  _ = Exec.signal(@child, signal, false)
+}
+
+// If /proc can't say, it's better to repeat a signal than to lose it.
+fn is_in_foreground(pid: Int) -> Bool {
+  found = procfs.stat(pid) catch _ { return false }
+  found is some(process) and process.is_in_foreground
+}

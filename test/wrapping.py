@@ -1,0 +1,70 @@
+#!/usr/bin/env python3
+"""A command that stays under its ceiling runs as it would without the wrapper."""
+import os
+import pty
+import signal
+import subprocess
+import sys
+
+from harness import PROGRAM, finish, run, run_tests, start
+
+ROOMY = ""
+
+
+def test_streams_arguments_and_exit_code_pass_through():
+    script = 'cat; echo "$@"; echo oops >&2; exit 7'
+    process = start(ROOMY, "sh", "-c", script, "sh", "--help", "a b", stdin=subprocess.PIPE)
+    output, errors = finish(process, 7, input="in\n")
+    assert output == "in\n--help a b\n" and errors.startswith("oops\n"), (output, errors)
+
+
+def test_other_descriptors_pass_through():
+    reader, writer = os.pipe()
+    finish(start(ROOMY, "sh", "-c", f"echo hi > /dev/fd/{writer}", pass_fds=[writer]), 0)
+    assert os.read(reader, 9) == b"hi\n"
+
+
+def test_death_by_a_signal():
+    run(ROOMY, "sh", "-c", "kill -KILL $$", code=137)
+    run(ROOMY, "sh", "-c", "kill -INT $$", code=-signal.SIGINT)
+
+
+def test_a_command_that_cannot_start():
+    run(ROOMY, "./missing", code=127)
+    open("plain", "w").close()
+    run(ROOMY, "./plain", code=126)
+
+
+def test_signals_reach_the_command():
+    for name in ["TERM", "INT", "HUP", "QUIT", "USR1", "USR2"]:
+        script = f"trap 'exit 9' {name}; echo ready; for i in $(seq 999); do sleep 0.05; done"
+        process = start(ROOMY, "sh", "-c", script, start_new_session=True)
+        process.stdout.readline()
+        process.send_signal(getattr(signal, "SIG" + name))
+        finish(process, 9)
+
+
+def test_the_command_reads_the_terminal_and_gets_ctrl_c_once():
+    script = """
+import signal, sys
+signal.pthread_sigmask(signal.SIG_BLOCK, [signal.SIGINT])
+print(input().upper(), flush=True)
+count = 0
+while signal.sigtimedwait([signal.SIGINT], 0.5 if count else 60): count += 1
+sys.exit(40 + count)
+"""
+    pid, terminal = pty.fork()
+    if pid == 0:
+        os.execv(PROGRAM, [PROGRAM, *ROOMY.split(), sys.executable, "-c", script])
+    os.write(terminal, b"hello\n")
+    shown = b""
+    while b"HELLO" not in shown:
+        shown += os.read(terminal, 999)
+    os.write(terminal, b"\x03")
+    assert os.waitstatus_to_exitcode(os.waitpid(pid, 0)[1]) == 41
+
+
+# Whatever runs this script may have left these ignored, which the commands would inherit.
+for inherited in [signal.SIGINT, signal.SIGQUIT, signal.SIGHUP]:
+    signal.signal(inherited, signal.SIG_DFL)
+run_tests(globals())
