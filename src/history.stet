@@ -1,0 +1,26 @@
+// What has happened in a run, for its report.
+import ./sample { Sample }
+
+pub type History {
+  pub readonly peak: Sample = Sample {},
+  pub readonly peak_time: Duration = 0s,  // since the command started
+  pub readonly sample_count: Int = 0,
+  pub readonly failed_sample_count: Int = 0,
+}
+
+pub fn History.new() -> History { History {} }
+
+pub fn History.add_sample(edit self, sample: Sample, elapsed: Duration) {
+  // The peak is one whole sample, and never a mix of each process's own highest reading.
+  claim @peak == sample or @peak == old @peak
+  claim @peak.total_kib() == max(sample.total_kib(), (old @peak).total_kib())
+
+  if sample.total_kib() > @peak.total_kib() {
+    @peak = sample
+    @peak_time = elapsed
+  }
+
+  @sample_count += 1
+}
+
+pub fn History.add_failed_sample(edit self) { @failed_sample_count += 1 }

@@ -1,0 +1,76 @@
+// Words the report on a run: its peak, and who contributed.
+import printf
+import unicode
+import ./history { History }
+import ./sample { Member, Role, Sample }
+
+// A row of the report, which is about one process or all of the smallest together.
+type Share = one(Member) | others(count: Int, kib: Int)
+
+fn Share.kib(self) -> Int {
+  match self {
+    :one(member) => member.kib
+    :others(_, kib) => kib
+  }
+}
+
+// Lists the `top` largest processes, and then the rest as one share.
+fn shares_of(peak: Sample, top: Size) -> List<Share> {
+  claim result.sum(share => share.kib()) == peak.members.sum(member => member.kib)
+  claim every share in result {
+    if share is :one(member) { peak.members.has(member) }
+  }
+
+  var shares = List<Share>(), others_kib = 0
+  members = largest_first(peak)
+  for at, member in members {
+    if at < top { shares.push(:one(member)) } else { others_kib += member.kib }
+  }
+
+  if members.size > top { shares.push(:others(members.size - top, others_kib)) }
+  shares
+}
+
+fn largest_first(sample: Sample) -> List<Member> { sample.members.sorted_by(member => -member.kib) }
+
+// The table is in whole KiB, as sampled, so that no rounding keeps its rows from adding up.
+pub fn as_text(history: History, top: Size) -> Text {
+  total = history.peak.total_kib()
+  var rows: List<List<Text>> = [["KiB", "PID", "ROLE", "NAME"]]
+  for share in shares_of(history.peak, top) { rows.push(share.row()) }
+  rows.push([total.with_commas(), "", "", "total"])
+
+  samples = history.sample_count.with_noun("sample", "samples")
+  var text = "treecap: peak of {size(total)} after {history.peak_time.float_seconds().to_fixed(1)}s ({samples})\n"
+  text += unicode.format_table(rows, [:right, :right])
+  if history.peak.members.any(member => member.is_estimate) {
+    text += "* A process that couldn't be inspected is charged for all of its resident pages.\n"
+  }
+
+  if history.failed_sample_count > 0 {
+    failed = history.failed_sample_count.with_noun("sample", "samples")
+    text += "{failed} failed, and no ceiling was enforced meanwhile.\n"
+  }
+
+  text
+}
+
+fn Share.row(self) -> List<Text> {
+  amount = @kib().with_commas()
+  match self {
+    :one(member) => {
+      mark = if member.is_estimate { " *" } else { "" }
+      [amount, "{member.id.pid}", role_name(member.role), "{member.name}{mark}"]
+    }
+    :others(count, _) => [amount, "", "", count.with_noun("other", "others")]
+  }
+}
+
+table role_name(role: Role) -> Str {
+  :main          => "main"
+  :kept          => "kept"
+  :expendable(_) => "helper"
+}
+
+// Rounds an amount for a person to read, as in "1.5 GiB".
+pub fn size(kib: Int) -> Text { printf.format_size(kib * 1024, :binary) }
