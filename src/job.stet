@@ -1,13 +1,10 @@
 // Runs the user's command as a shell would: with this program's streams, terminal and signals.
 import exec { Exec }
-import sockets { SignalQueue }
 import system { FsError }
 import tasks
 import unix { SignalKind }
+import ./inbox { Inbox }
 import ./procfs
-
-// The signals that `Job.wait` has to be given. All but :chld are meant for the command.
-pub const caught_signals: List<SignalKind> = [:chld, :term, :int, :hup, :quit, :usr1, :usr2]
 
 // How the main process ended.
 pub type Ending = exited(code: u8) | killed(signal: u8)
@@ -44,10 +41,10 @@ pub fn Job.main_pid(self) -> Int? {
 }
 
 // Passes signals on and reaps orphans for this long, or until the main process ends.
-pub fn Job.wait(edit self, signals: SignalQueue, duration: Duration) {
+pub fn Job.wait(edit self, duration: Duration) {
   deadline = Clock.monotonic() + duration
   while Clock.monotonic() < deadline {
-    signal = signals.next(wait: max(deadline - Clock.monotonic(), 0s)) else return
+    :received(signal) = Inbox.next(max(deadline - Clock.monotonic(), 0s)) else return
     if signal is not :chld { @forward(signal) } else if @collect_exits() { return }
   }
 }

@@ -1,38 +1,68 @@
 // treecap [OPTIONS] PROGRAM [ARGUMENT...]
 import cli
+import exec { Exec }
 import io
 import sockets { SignalQueue, Signals }
-import unix { SignalKind }
-import ./job { Job, StartError }
+import system
+import unix { Machine, Process, SignalKind }
+import ./history { History }
+import ./inbox { Inbox, QueuedSignals }
+import ./job { Ending, Job }
+import ./live_tree { LiveTree }
+import ./notices { Notices }
+import ./options { Options }
+import ./report
+import ./sampler { Sampler }
+import ./tree { Tree }
+import ./watch
 
 // These follow timeout(1), and leave the usual codes to the command.
 const own_failure_code: u8 = 125
 const not_runnable_code: u8 = 126
 const not_found_code: u8 = 127
 
-// Runs a command, and holds it and all of its helpers under one memory ceiling.
-data Options { program: cli.Setting, arguments: cli.Rest }
+data Failure { code: u8 = own_failure_code, message: Text }
 
-Options is cli.Cli { program as "PROGRAM", arguments as "ARGUMENT" }
-
-fn report_start_error(program: Str, problem: StartError) -> u8 {
-  match problem {
-    :not_runnable =>
-      io.report(not_runnable_code, "treecap: can't run {program}: it isn't a program")
-    :failed(cause) => {
-      code = if cause is :missing { not_found_code } else { not_runnable_code }
-      io.report(code, "treecap: can't run {program}: {cause}")
-    }
+fn prepare_sampler() -> Sampler {
+  // Otherwise a helper could leave the tree by outliving its parent.
+  if Exec.adopt_orphans() is :failed(cause) { fail cause }
+  match Machine.memory() {
+    :ok(memory) => Sampler(Process.pid(), memory.page)
+    :failed(cause) => fail cause
   }
 }
 
-fn run(options: Options, signals: SignalQueue) -> u8 {
-  var started = Job.start(options.program.setting(), options.arguments.texts()) catch problem {
-    return report_start_error(options.program.text(), problem)
+fn start_job(options: Options) -> Job {
+  Job.start(options.program.setting(), options.arguments.texts()) catch problem {
+    code = if problem is :failed(:missing) { not_found_code } else { not_runnable_code }
+    why = match problem {
+      :not_runnable => "it's neither a binary nor a script with a #! line"
+      :failed(cause) => "{cause}"
+    }
+
+    fail Failure { code, message: "can't run {options.program.text()}: {why}" }
+  }
+}
+
+fn run_watched(options: Options, signals: SignalQueue) -> (History, Ending?) {
+  sampler = prepare_sampler() catch e {
+    fail Failure { message: "can't watch processes here: {e}" }
   }
 
-  while started.ending is none { started.wait(signals, 1s) }
-  ending = started.ending else panic("it has ended")
+  var live = LiveTree { sampler, notices: Notices.open(), job: start_job(options) }
+  history = with Inbox = QueuedSignals { queue: signals }, Tree = edit live {
+    watch.run(options.config())
+  }
+
+  live.notices.finish()
+  (history, live.job.ending)
+}
+
+fn run(options: Options) -> u8 {
+  (history, main_ending) =
+    sockets.receive_signals(inbox.caught_signals, signals => run_watched(options, signals))
+  io.print_error(report.as_text(history, options.top).trim_end())
+  ending = main_ending else panic("the watch lasts until the main process ends")
 
   // A shell leaves its loop at Ctrl-C only if its child died of that signal.
   if ending is :killed(signal) and signal == SignalKind.int.number {
@@ -47,5 +77,7 @@ fn main() -> u8 {
     return if cli.report(e) == 0 { 0 } else { own_failure_code }
   }
 
-  sockets.receive_signals(job.caught_signals, signals => run(options, signals))
+  run(options) catch failure {
+    io.report(failure.code, "treecap: {system.unquoted_line(failure.message)}")
+  }
 }

@@ -1,6 +1,7 @@
 """What the test scripts share. They run the built program, $PROGRAM, in an empty folder."""
 import os
 import subprocess
+import sys
 import time
 
 PROGRAM = os.environ["PROGRAM"]
@@ -24,6 +25,21 @@ def finish(process, code, input=None):
 
 def run(options, *command, code=0):
     return finish(start(options, *command), code)
+
+
+def python(script):
+    """A command that runs this script, with the names of hog.py."""
+    folder = os.path.dirname(os.path.abspath(__file__))
+    preamble = f"import sys; sys.path.append({folder!r}); from hog import *; rename('boss')\n"
+    return sys.executable, "-B", "-c", preamble + script
+
+
+def peak_of(errors):
+    """Checks that a report's rows add up, and returns its total and its (name, size)s in MiB."""
+    rows = [line.split() for line in errors.split("NAME\n")[1].splitlines()]
+    *shares, (_, total) = [(row[-1], int(row[0].replace(",", ""))) for row in rows]
+    assert sum(kib for _, kib in shares) == total, errors
+    return total / 1024, [(name, kib / 1024) for name, kib in shares]
 
 
 def wait_until(condition):

@@ -1,0 +1,19 @@
+// The signals that this program receives. They're a port of their own because the queue is only
+// borrowed, and so can't be kept in the provider of Tree.
+import sockets { SignalQueue }
+import unix { SignalKind }
+
+// All but :chld are meant for the command.
+pub const caught_signals: List<SignalKind> = [:chld, :term, :int, :hup, :quit, :usr1, :usr2]
+
+pub port Inbox {
+  next(wait: Duration) within forever -> received(SignalKind) | quiet
+}
+
+pub data QueuedSignals { queue: read SignalQueue }
+
+pub QueuedSignals is Inbox {
+  fn next(self, wait: Duration) -> Inbox.next {
+    if @queue.next(wait) is some(signal) { :received(signal) } else { :quiet }
+  }
+}

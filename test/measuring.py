@@ -1,0 +1,83 @@
+#!/usr/bin/env python3
+"""What real processes are charged. Each bound allows 20 MiB for Python itself."""
+import subprocess
+
+from harness import PROGRAM, finish, peak_of, python, run, run_tests
+
+OPTIONS = "--interval 10ms"
+
+
+def measure(script):
+    return peak_of(run(OPTIONS, *python(script))[1])
+
+
+def test_shared_pages_are_divided_among_their_users():
+    # The last allocation makes sure that the peak comes while all four are running.
+    total, shares = measure("""
+hold(120)
+pids = [helper("twin") for _ in range(3)]
+hold(100)
+time.sleep(1)
+held.pop().close()
+time.sleep(0.5)
+end(pids)
+""")
+    assert 220 <= total < 240, total
+    assert [name for name, _ in shares] == ["boss", "twin", "twin", "twin"], shares
+    assert all(30 <= mib < 35 for _, mib in shares[1:]), shares
+
+
+def test_a_vforked_child_does_not_double_its_parent():
+    # Opening a named pipe keeps the child between vfork and exec for a second.
+    total, shares = measure("""
+os.mkfifo("gate")
+os.system("(sleep 1; : > gate) &")
+hold(100)
+gate = (os.POSIX_SPAWN_OPEN, 0, "gate", os.O_RDONLY, 0)
+os.waitpid(os.posix_spawnp("true", ["true"], {}, file_actions=[gate]), 0)
+""")
+    assert 100 <= total < 120, shares
+
+
+def test_a_daemon_stays_in_the_tree():
+    _, shares = measure("""
+if os.fork() == 0:
+    os.setsid()
+    if os.fork() == 0:
+        rename("daemon")
+        hold(50)
+        time.sleep(1)
+    os._exit(0)
+time.sleep(1.5)
+""")
+    assert 50 <= dict(shares)["daemon"] < 70, shares
+
+
+def test_memory_counts_after_the_first_thread_exits():
+    total, _ = measure("""
+import ctypes, threading
+def work(): time.sleep(0.3); hold(50); time.sleep(1); os._exit(0)
+threading.Thread(target=work).start()
+ctypes.CDLL(None).pthread_exit(0)
+""")
+    assert 50 <= total < 70, total
+
+
+def test_an_inherited_child_is_not_in_the_tree():
+    script = f'sleep 1 & exec "$0" {OPTIONS} "$@"'
+    command = ["sh", "-c", script, PROGRAM, *python("time.sleep(0.5)")]
+    _, errors = finish(subprocess.Popen(command, stderr=subprocess.PIPE, text=True), 0)
+    assert len(peak_of(errors)[1]) == 1 and "sleep" not in errors, errors
+
+
+def test_short_lived_processes_fail_no_sample_and_leave_no_zombies():
+    script = """
+for i in $(seq 1500); do (env true &); done
+sleep 1
+cat /proc/[0-9]*/stat 2> /dev/null | grep -c ") Z $PPID " || true
+"""
+    output, errors = run(OPTIONS + " --interval 1ms", "sh", "-c", script)
+    assert output == "0\n" and "failed" not in errors, (output, errors)
+
+
+run_tests(globals())
