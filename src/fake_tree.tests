@@ -1,29 +1,42 @@
 // A tree of scripted processes that runs in simulated time.
 import tasks
 import ./helpers { process }
-import ./sample { Kib, Role, Sample }
-import ./tree { Tree }
+import ./sample { Kib, ProcessId, Role, Sample }
+import ./tree { Force, Tree }
+
+// How long a process takes to end after each signal. A `privileged` one can't be signaled.
+pub table Temper | after_term: Duration | after_kill: Duration {
+  obedient       | 0s                   | 0s
+  slow           | 1s                   | 0s
+  deaf           | 1h                   | 100ms
+  stuck          | 1h                   | 1h
+  privileged     | 1h                   | 1h
+}
 
 pub data Actor {
   pid: Int,
   role: Role = :expendable(0),
   sizes: List<Kib>,  // for each second of the run, and the last one from then on
   lifetime: Duration = 1h,
+  temper: Temper = :obedient,
 }
 
-pub data FakeTree { actors: List<Actor>, elapsed: Duration = 0s, announcements: List<Text> = [] }
+pub data FakeTree {
+  actors: List<Actor>,
+  shared_kib: Kib = 0,  // divided among the processes that are running
+  elapsed: Duration = 0s,
+  signals: List<(Int, Force)> = [],
+  announcements: List<Text> = [],
+}
 
 pub fn FakeTree.sample(self) -> Sample {
   living = @actors.filter(actor => @elapsed < actor.lifetime)
-  Sample {
-    members: living.map(
-      actor => process(
-        actor.pid,
-        actor.role,
-        actor.sizes[min(@elapsed.seconds(), actor.sizes.size - 1)],
-      )
-    ),
-  }
+  members = living.map(actor => {
+    own_kib = actor.sizes[min(@elapsed.seconds(), actor.sizes.size - 1)]
+    process(actor.pid, actor.role, own_kib + @shared_kib / living.size)
+  })
+
+  Sample { members }
 }
 
 pub FakeTree is Tree {
@@ -35,7 +48,18 @@ pub FakeTree is Tree {
     :done
   }
 
-  fn is_finished(self) -> Bool { not @sample().members.any(member => member.role is :main) }
+  fn has_main_ended(self) -> Bool { not @sample().members.any(member => member.role is :main) }
+
+  fn signal(edit self, id: ProcessId, force: Force) -> Tree.signal {
+    edit actor =
+      @actors.first_where(actor => actor.pid == id.pid) else panic("it isn't in the tree")
+    if @elapsed >= actor.lifetime { return :gone }
+    if actor.temper is :privileged { return :refused("permission denied") }
+    delay = if force is :kill { actor.temper.after_kill } else { actor.temper.after_term }
+    actor.lifetime = min(actor.lifetime, @elapsed + delay)
+    @signals.push((id.pid, force))
+    :sent
+  }
 
   fn announce(edit self, message: Str) { @announcements.push(message) }
 }

@@ -1,11 +1,16 @@
 // What has happened in a run, for its report.
+import ./policy { Verdict }
 import ./sample { Sample }
+
+// `total_kib` is what the whole tree used in the sample that led to the stop.
+pub data Stop { verdict: Verdict, total_kib: Int }
 
 pub type History {
   pub readonly peak: Sample = Sample {},
   pub readonly peak_time: Duration = 0s,  // since the command started
   pub readonly sample_count: Int = 0,
   pub readonly failed_sample_count: Int = 0,
+  pub readonly stops: List<Stop> = [],
 }
 
 pub fn History.new() -> History { History {} }
@@ -24,3 +29,9 @@ pub fn History.add_sample(edit self, sample: Sample, elapsed: Duration) {
 }
 
 pub fn History.add_failed_sample(edit self) { @failed_sample_count += 1 }
+
+pub fn History.add_stop(edit self, take stop: Stop) { @stops.push(stop) }
+
+pub fn History.was_main_stopped(self) -> Bool {
+  @stops.any(stop => stop.verdict.victim.role is :main)
+}

@@ -1,8 +1,10 @@
 // Provides the Tree port from real processes.
+import unix { ProcessControl, SignalKind }
 import ./job { Job }
 import ./notices { Notices }
+import ./sample { ProcessId }
 import ./sampler { Sampler }
-import ./tree { Tree }
+import ./tree { Force, Tree }
 
 pub data LiveTree { job: Job, sampler: Sampler, notices: Notices }
 
@@ -18,7 +20,21 @@ pub LiveTree is Tree {
     :done
   }
 
-  fn is_finished(self) -> Bool { @job.ending is not none }
+  fn has_main_ended(self) -> Bool { @job.ending is not none }
+
+  fn signal(self, id: ProcessId, force: Force) -> Tree.signal {
+    kind: SignalKind = if force is :kill { :kill } else { :term }
+    if ProcessControl.signal_exact(id.pid, id.start_time, kind) is :failed(cause) {
+      return if cause is :missing { :gone } else { :refused("{cause}") }
+    }
+
+    // A suspended process can't clean up until it's continued. It may have ended already.
+    if force is :terminate {
+      _ = ProcessControl.signal_exact(id.pid, id.start_time, :cont)
+    }
+
+    :sent
+  }
 
   fn announce(edit self, message: Str) { @notices.add(message) }
 }

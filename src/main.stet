@@ -17,6 +17,7 @@ import ./tree { Tree }
 import ./watch
 
 // These follow timeout(1), and leave the usual codes to the command.
+const main_stopped_code: u8 = 124
 const own_failure_code: u8 = 125
 const not_runnable_code: u8 = 126
 const not_found_code: u8 = 127
@@ -62,6 +63,7 @@ fn run(options: Options) -> u8 {
   (history, main_ending) =
     sockets.receive_signals(inbox.caught_signals, signals => run_watched(options, signals))
   io.print_error(report.as_text(history, options.top).trim_end())
+  if history.was_main_stopped() { return main_stopped_code }
   ending = main_ending else panic("the watch lasts until the main process ends")
 
   // A shell leaves its loop at Ctrl-C only if its child died of that signal.

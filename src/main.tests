@@ -9,7 +9,14 @@ fn expect_refused(arguments: Str, message: Str) {
 
 test "a wrong command line is refused" with scenarios {
   scenarios.run(main, autostart: false, () => {
-    expect_refused("", "PROGRAM")
+    expect_refused("--hard 1G", "PROGRAM")
+    expect_refused("make", "--hard is needed")
+    for size in ["4096", "0G", "-1G", "12B", "lots", "99999999999G"] {
+      expect_refused("--hard {size} make", "has to be a size")
+    }
+
+    expect_refused("--hard 1G --interval 0s make", "has to be at least 1ms")
+    expect_refused("--hard 1G --grace -1s make", "--grace")
     expect_refused("--fast make", "unknown option --fast")
     expect run_command("--help").stdout.contains("usage")
   })

@@ -2,7 +2,6 @@
 // the ceiling from being enforced.
 import exec { Exec }
 import net
-import printf
 import unix { Stderr }
 
 // `stream` is none if standard error can't be opened this way. All the text then waits for
@@ -13,9 +12,8 @@ pub fn Notices.open() -> Notices {
   Notices { stream: if Exec.standard_stream(:error) is :ok(stream) { stream } else { none } }
 }
 
-// The message may hold a name that a process chose for itself.
 pub fn Notices.add(edit self, message: Str) {
-  @unsent.extend("treecap: {printf.replace_control_chars(message)}\n")
+  @unsent.extend("treecap: {message}\n")
   @send_what_fits()
 }
 

@@ -1,17 +1,52 @@
 // The command line.
 import cli
+import settings
+import ./policy { Limits }
+import ./sample { Kib }
 import ./watch { Config }
+
+// An amount of memory, such as 512M or 1.5G.
+data Amount { kib: Kib } where kib > 0
+
+Amount is Shown {
+  fn text(self) -> Text { "{@kib}K" }
+}
+
+Amount is FromText {
+  misfit = "has to be a size of 1K or more with its unit, such as 512M or 1.5G"
+
+  // A bare number is refused: taken as bytes, `--hard 4096` would stop everything at once.
+  fn read(text: Str) -> Amount? {
+    if not (try text.bytes.last()).is_letter() { return none }
+    bytes = try settings.SizeBase.binary.parse_size(text)
+    if bytes < 1024 { none } else { Amount { kib: bytes / 1024 } }
+  }
+}
 
 type Interval = Duration where it >= 1ms, "has to be at least 1ms"
 
 // Runs a command, and holds it and all of its helpers under one memory ceiling.
 pub data Options {
+  hard: Amount,                // stop helpers while the tree uses more than this, such as 8G
+  main_limit: Amount?,         // stop the main process if it alone uses more than this
+  grace: Duration = 2s,        // the time from SIGTERM to SIGKILL
   interval: Interval = 200ms,  // the time between samples
   top: Size = 10,              // how many processes the report lists by name
   program: cli.Setting,
   arguments: cli.Rest,
 }
 
-pub Options is cli.Cli { program as "PROGRAM", arguments as "ARGUMENT" }
+pub Options is cli.Cli {
+  hard as "--hard SIZE",
+  main_limit as "--main-limit SIZE",
+  program as "PROGRAM",
+  arguments as "ARGUMENT"
+}
 
-pub fn Options.config(self) -> Config { Config { interval: @interval } }
+pub fn Options.config(self) -> Config {
+  Config {
+    limits: Limits { hard: @hard.kib, main: @main_limit?.kib },
+    interval: @interval,
+    grace: @grace,
+  }
+}

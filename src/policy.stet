@@ -4,7 +4,12 @@ import ./sample { Kib, Member, ProcessId, Sample }
 // `hard` is the ceiling for the whole tree, and `main` is the main process's own limit.
 pub data Limits { hard: Kib, main: Kib? = none }
 
-pub type Reason = over_ceiling | no_helper_left | over_own_limit
+pub table Reason | explanation: Str {
+  over_ceiling   | "the tree is over the hard ceiling"
+  no_helper_left | "no expendable helper remains"
+  over_own_limit | "it has passed its own limit"
+}
+
 pub data Verdict { victim: Member, reason: Reason }
 
 // Returns the next process to stop. `unstoppable` has those that this program has tried and failed

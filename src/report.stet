@@ -1,7 +1,7 @@
 // Words the report on a run: its peak, and who contributed.
 import printf
 import unicode
-import ./history { History }
+import ./history { History, Stop }
 import ./sample { Member, Role, Sample }
 
 // A row of the report, which is about one process or all of the smallest together.
@@ -47,6 +47,7 @@ pub fn as_text(history: History, top: Size) -> Text {
     text += "* A process that couldn't be inspected is charged for all of its resident pages.\n"
   }
 
+  for stop in history.stops { text += "stopped {describe_stop(stop)}\n" }
   if history.failed_sample_count > 0 {
     failed = history.failed_sample_count.with_noun("sample", "samples")
     text += "{failed} failed, and no ceiling was enforced meanwhile.\n"
@@ -70,6 +71,15 @@ table role_name(role: Role) -> Str {
   :main          => "main"
   :kept          => "kept"
   :expendable(_) => "helper"
+}
+
+pub fn describe(member: Member) -> Text {
+  "{printf.replace_control_chars(member.name)} (pid {member.id.pid})"
+}
+
+pub fn describe_stop(stop: Stop) -> Text {
+  victim = stop.verdict.victim
+  "{describe(victim)} at {size(victim.kib)} of {size(stop.total_kib)}: {stop.verdict.reason.explanation}"
 }
 
 // Rounds an amount for a person to read, as in "1.5 GiB".

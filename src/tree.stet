@@ -1,5 +1,7 @@
 // The running tree as the watch sees it. src/live_tree.stet provides the real one.
-import ./sample { Sample }
+import ./sample { ProcessId, Sample }
+
+pub type Force = terminate | kill
 
 pub port Tree {
   measure() within forever -> measured(Sample) | failed(Text)
@@ -7,8 +9,9 @@ pub port Tree {
   // Lets the tree run for this long, or until its main process ends.
   pause(duration: Duration) within forever -> done
 
-  // Whether the run is over, although helpers may be left.
-  is_finished() readonly -> Bool
+  has_main_ended() readonly -> Bool
+
+  signal(id: ProcessId, force: Force) -> sent | gone | refused(Text)
 
   // Tells the user of something as it happens, without ever waiting for them to read it.
   announce(message: Str)

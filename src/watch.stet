@@ -1,21 +1,132 @@
 // The loop that samples the tree and acts on what it finds.
-import ./history { History }
-import ./sample { Sample }
-import ./tree { Tree }
+import ./history { History, Stop }
+import ./policy { Limits }
+import ./report
+import ./sample { Member, ProcessId, Sample }
+import ./tree { Force, Tree }
 
-pub data Config { interval: Duration }
+// The longest time between samples while a process is being stopped.
+const stopping_interval = 20ms
 
-type Watch { config: Config, started: MonotonicTime, history: History }
+// A process that outlives SIGKILL by this long is taken to be stuck in the kernel.
+const kill_timeout = 10s
+
+// `grace` is the time from SIGTERM to SIGKILL.
+pub data Config { limits: Limits, interval: Duration, grace: Duration }
+
+type Watch {
+  config: Config,
+  started: MonotonicTime,
+  history: History,
+  unstoppable: List<ProcessId> = [],
+}
 
 // Watches the tree until its run is over.
 pub fn run(config: Config) -> History {
   var watch = Watch { config, started: Clock.monotonic(), history: History() }
-  while not Tree.is_finished() {
-    _ = watch.measure()
-    _ = Tree.pause(config.interval)
+  watch.enforce(config.limits)
+  watch.history
+}
+
+fn Watch.enforce(edit self, limits: Limits) {
+  // Every stop is called for by the latest sample.
+  claim before Watch.stop(watch, stop) {
+    last Tree.measure returned :measured(sample)
+      and policy.is_justified(stop.verdict, sample, limits, watch.unstoppable)
   }
 
-  watch.history
+  // That sample was taken after every earlier stop was over.
+  claim before Watch.stop(_, _) {
+    after Watch.stop(_, _) returned _ { Tree.measure returned :measured(_) }
+  }
+
+  claim never uses Tree.signal except [Watch.stop]
+
+  var was_over = false
+  while not Tree.has_main_ended() {
+    if @measure() is some(sample)
+        and policy.choose_victim(sample, limits, @unstoppable) is some(verdict) {
+      // Processes are read one at a time, so a sample can count shared pages twice if one of their
+      // users exits partway through. An excess has to show in a second sample, taken at once.
+      if was_over { @stop(Stop { verdict, total_kib: sample.total_kib() }) }
+      was_over = true
+    } else {
+      was_over = false
+      _ = Tree.pause(@config.interval)
+    }
+  }
+}
+
+// Returns once the victim has ended and its memory is free, or it has proved unstoppable.
+fn Watch.stop(edit self, stop: Stop) {
+  claim before Tree.signal(id, _) { id == stop.verdict.victim.id }
+
+  victim = stop.verdict.victim
+  if not @send(victim, :terminate) {
+    _ = Tree.pause(stopping_interval)  // Every round has to let exits and signals be noticed.
+    return
+  }
+
+  Tree.announce("stopping {report.describe_stop(stop)}")
+  @history.add_stop(stop)
+  @kill_after_grace([victim], stop.total_kib)
+}
+
+// The targets were sent SIGTERM when the tree used `total_kib`.
+fn Watch.kill_after_grace(edit self, targets: [Member], total_kib: Int) {
+  claim before Tree.signal(id, _) { targets.any(target => target.id == id) }
+
+  limits = @config.limits
+  survivors = @wait_for(targets, @config.grace, sample => ends_grace(sample, limits, total_kib))
+  var killed = List<Member>()
+  for survivor in survivors {
+    if @send(survivor, :kill) { killed.push(survivor) }
+  }
+
+  for stuck in @wait_for(killed, kill_timeout, _ => false) {
+    @give_up_on(stuck, "it outlived SIGKILL")
+  }
+}
+
+// A grace period mustn't be the time in which the machine freezes. So it ends early if the tree
+// grows by another tenth of the ceiling.
+fn ends_grace(sample: Sample, limits: Limits, total_at_stop: Int) -> Bool {
+  sample.total_kib() > max(total_at_stop, limits.hard) + limits.hard / 10
+}
+
+// Keeps sampling until the targets have ended, and returns those that still haven't when time runs
+// out or `is_urgent` is true.
+fn Watch.wait_for(
+  edit self,
+  targets: [Member],
+  timeout: Duration,
+  is_urgent: fn(Sample) -> Bool,
+) -> List<Member> {
+  claim every survivor in result { targets.has(survivor) }
+
+  deadline = Clock.monotonic() + timeout
+  var survivors = copy targets
+  while not survivors.is_empty() and Clock.monotonic() < deadline {
+    _ = Tree.pause(min(@config.interval, stopping_interval))
+    sample = @measure() else continue
+    running = Set.of(sample.members.map(member => member.id))
+    survivors.retain(survivor => running.has(survivor.id))
+    if is_urgent(sample) { break }
+  }
+
+  survivors
+}
+
+// Returns whether the signal was delivered.
+fn Watch.send(edit self, target: Member, force: Force) -> Bool {
+  delivery = Tree.signal(target.id, force)
+  if delivery is :refused(why) { @give_up_on(target, why) }
+  delivery is :sent
+}
+
+fn Watch.give_up_on(edit self, target: Member, why: Str) {
+  Tree.announce("can't stop {report.describe(target)}: {why}")
+  @unstoppable.push(target.id)
 }
 
 // A sample that fails doesn't end the run, since the command would be killed along with it.

@@ -1,8 +1,9 @@
 import sim
 import ./fake_tree { Actor, FakeTree }
+import ./helpers { process }
 import ./sample { Kib }
 
-const usual = Config { interval: 250ms }
+const usual = Config { limits: Limits { hard: 100 }, interval: 250ms, grace: 2s }
 
 with Tree = FakeTree { actors: [] }
 
@@ -23,4 +24,64 @@ test "failed samples are reported, and the watch goes on" {
   history = run(usual)
   expect (history.peak.total_kib(), history.failed_sample_count) == (50, 2)
   expect Tree.announcements == ["can't take a sample: too many open files"]
+}
+
+test "nobody else is stopped while a victim is still giving back its memory" {
+  Tree.actors = [
+    main_using([10]),
+    Actor { pid: 3, sizes: [70], temper: :slow },
+    Actor { pid: 4, sizes: [60], lifetime: 9s },
+  ]
+  _ = run(usual)
+  expect Tree.signals == [(3, :terminate)]
+  expect Tree.announcements
+    == ["stopping p3 (pid 3) at 70.0 KiB of 140.0 KiB: the tree is over the hard ceiling"]
+}
+
+test "a victim's share of common pages passes to the others, which the next sample shows" {
+  Tree.shared_kib = 90
+  Tree.actors = [main_using([5]), Actor { pid: 3, sizes: [9] }, Actor { pid: 4, sizes: [8] }]
+  expect run(usual).stops.map(stop => stop.total_kib) == [112, 103]
+  expect Tree.signals == [(3, :terminate), (4, :terminate)]
+}
+
+test "one stray reading stops nobody" {
+  Tree.actors = [main_using([50])]
+  Tree.measure.answer_next(:measured(Sample { members: [process(2, :main, 150)] }))
+  expect run(usual).stops.is_empty()
+}
+
+test "a victim that ignores SIGTERM is killed" {
+  Tree.actors = [main_using([10]), Actor { pid: 3, sizes: [200], temper: :deaf }]
+  _ = run(Config { ..usual, grace: each(0s, 2s) })
+  expect Tree.signals == [(3, :terminate), (3, :kill)]
+}
+
+test "a victim loses its grace period if the tree keeps growing" {
+  grown = each(210, 211)
+  Tree.actors = [
+    main_using([10]),
+    Actor { pid: 3, sizes: [200, grown], temper: :deaf, lifetime: 3s },
+  ]
+  _ = run(Config { ..usual, grace: 1m })
+  expect Tree.signals.has((3, :kill)) == (grown == 211)
+}
+
+test "a helper that can't be stopped doesn't hold up the rest" {
+  Tree.actors = [
+    main_using([10]),
+    Actor { pid: 3, sizes: [200], temper: each(:stuck, :privileged) },
+  ]
+  expect run(usual).was_main_stopped()
+  expect Tree.announcements.count(line => line.starts_with("can't stop p3")) == 1
+}
+
+test "a main process that ends just before its signal wasn't stopped" {
+  Tree.actors = [main_using([50])]
+  for _ in 0..2 {
+    Tree.measure.answer_next(:measured(Sample { members: [process(2, :main, 150)] }))
+  }
+
+  Tree.signal.answer_next(:gone)
+  expect not run(usual).was_main_stopped()
 }

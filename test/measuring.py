@@ -4,7 +4,7 @@ import subprocess
 
 from harness import PROGRAM, finish, peak_of, python, run, run_tests
 
-OPTIONS = "--interval 10ms"
+OPTIONS = "--hard 4G --interval 10ms"
 
 
 def measure(script):

@@ -8,7 +8,7 @@ import sys
 
 from harness import PROGRAM, finish, run, run_tests, start
 
-ROOMY = ""
+ROOMY = "--hard 4G"
 
 
 def test_streams_arguments_and_exit_code_pass_through():
