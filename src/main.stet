@@ -24,11 +24,11 @@ const not_found_code: u8 = 127
 
 data Failure { code: u8 = own_failure_code, message: Text }
 
-fn prepare_sampler() -> Sampler {
+fn prepare_sampler(options: Options) -> Sampler {
   // Otherwise a helper could leave the tree by outliving its parent.
   if Exec.adopt_orphans() is :failed(cause) { fail cause }
   match Machine.memory() {
-    :ok(memory) => Sampler(Process.pid(), memory.page)
+    :ok(memory) => Sampler(Process.pid(), memory.page, options.ranking())
     :failed(cause) => fail cause
   }
 }
@@ -46,7 +46,7 @@ fn start_job(options: Options) -> Job {
 }
 
 fn run_watched(options: Options, signals: SignalQueue) -> (History, Ending?) {
-  sampler = prepare_sampler() catch e {
+  sampler = prepare_sampler(options) catch e {
     fail Failure { message: "can't watch processes here: {e}" }
   }
 

@@ -2,6 +2,7 @@
 import cli
 import settings
 import ./policy { Limits }
+import ./ranking { Ranking }
 import ./sample { Kib }
 import ./watch { Config }
 
@@ -29,6 +30,8 @@ type Interval = Duration where it >= 1ms, "has to be at least 1ms"
 pub data Options {
   hard: Amount,                // stop helpers while the tree uses more than this, such as 8G
   main_limit: Amount?,         // stop the main process if it alone uses more than this
+  expend: List<Text>,          // helpers to give up first, in the order given, such as 'cc1*'
+  keep: List<Text>,            // helpers that aren't expendable
   grace: Duration = 2s,        // the time from SIGTERM to SIGKILL
   interval: Interval = 200ms,  // the time between samples
   top: Size = 10,              // how many processes the report lists by name
@@ -39,6 +42,8 @@ pub data Options {
 pub Options is cli.Cli {
   hard as "--hard SIZE",
   main_limit as "--main-limit SIZE",
+  expend as "--expend PATTERN",
+  keep as "--keep PATTERN",
   program as "PROGRAM",
   arguments as "ARGUMENT"
 }
@@ -50,3 +55,5 @@ pub fn Options.config(self) -> Config {
     grace: @grace,
   }
 }
+
+pub fn Options.ranking(self) -> Ranking { Ranking { expend: @expend, keep: @keep } }

@@ -42,6 +42,12 @@ pub fn stat(pid: Int) -> Stat? {
   parse_stat(pid, line) else fail Malformed { pid, file: "stat" }
 }
 
+// Returns a process's command line, which is empty once it's exiting.
+pub fn arguments(pid: Int) -> List<Text> {
+  line = read_unless_gone("/proc/{pid}/cmdline") else return []
+  line.utf8_lossy().trim_suffix("\0").split('\0').map(argument => copy argument)
+}
+
 // Returns a process's share of the pages that it uses, in RAM or in swap, or none if it has let go
 // of its memory. Fails with :denied if this user may not inspect it.
 pub fn proportional_kib(pid: Int) -> Kib? {

@@ -2,14 +2,15 @@
 import io
 import ./lineage { Lineage }
 import ./procfs { Malformed, Stat }
+import ./ranking { Ranking }
 import ./sample { Kib, Member, Role, Sample }
 
-pub type Sampler { lineage: Lineage, page_bytes: Int }
+pub type Sampler { lineage: Lineage, page_bytes: Int, ranking: Ranking }
 
 // Call this before the command starts. It fails if /proc doesn't give proportional sizes.
-pub fn Sampler.new(own_pid: Int, page_bytes: Int) -> Sampler {
+pub fn Sampler.new(own_pid: Int, page_bytes: Int, take ranking: Ranking) -> Sampler {
   _ = io.read("/proc/{own_pid}/smaps_rollup")
-  Sampler { lineage: Lineage(own_pid, procfs.processes()), page_bytes }
+  Sampler { lineage: Lineage(own_pid, procfs.processes()), page_bytes, ranking }
 }
 
 // `main_pid` is none once the main process has ended.
@@ -20,7 +21,12 @@ pub fn Sampler.measure(edit self, main_pid: Int?) -> Sample {
   // have its share of their pages counted, and then its parent would have all of them counted.
   for process in @lineage.find_members(procfs.processes()) {
     charge = @charge_for(process)
-    role: Role = if process.id.pid == main_pid { :main } else { :expendable(0) }
+    role: Role = if process.id.pid == main_pid {
+      :main
+    } else {
+      @ranking.role_of(process.name, procfs.arguments(process.id.pid))
+    }
+
     members.push(Member {
       id: process.id,
       name: process.name,

@@ -11,7 +11,7 @@ fn add_process(pid: Int, name: Str, parent: Int, pss: Int, flags: Int = 0) {
 // This program is process 10, and has started make as process 11.
 fn sampler_of_make() -> Sampler {
   add_process(10, "treecap", parent: 1, pss: 900)
-  sampler = Sampler(10, page_bytes: 4096)
+  sampler = Sampler(10, 4096, Ranking { keep: ["cc1 precious.c"] })
   add_process(11, "make", parent: 10, pss: 100)
   sampler
 }
@@ -24,6 +24,13 @@ test "a sample has the tree's processes and no others" {
   add_process(13, "browser", parent: 1, pss: 5000)
   expect sampler.charges() == [100, 200]
   expect sampler.measure(11).members.map(member => member.role) == [:main, :expendable(0)]
+}
+
+test "a helper's role comes from the ranking, and the main process's never does" {
+  var sampler = sampler_of_make()
+  add_process(12, "cc1", parent: 11, pss: 200)
+  for pid in [11, 12] { write_proc_file(pid, "cmdline", "cc1\0precious.c\0") }
+  expect sampler.measure(11).members.map(member => member.role) == [:main, :kept]
 }
 
 test "a process that can't be inspected is charged for all of its resident pages" {
@@ -50,5 +57,5 @@ test "a process that is exiting is still in the tree" {
 
 test "a machine that doesn't give proportional sizes is refused" {
   write_proc_file(10, "stat", stat_line(10, "treecap", 1))
-  expect Sampler(10, page_bytes: 4096) fails io.Error { reason: :missing, .. }
+  expect Sampler(10, 4096, Ranking {}) fails io.Error { reason: :missing, .. }
 }
