@@ -51,7 +51,7 @@ def wait_until(condition):
 
 def run_tests(names):
     """Runs each function whose name begins with test_, in a folder of its own."""
-    for name, test in names.items():
+    for name, test in list(names.items()):
         if name.startswith("test_"):
             print(name, flush=True)
             os.mkdir(name)

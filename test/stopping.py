@@ -1,0 +1,90 @@
+#!/usr/bin/env python3
+"""Which real processes are stopped at the hard ceiling."""
+import os
+import re
+
+from harness import finish, python, run, run_tests, start, wait_until
+
+OPTIONS = "--hard 200M --interval 10ms"
+
+
+def stopped(errors):
+    return re.findall(r"^stopped (\S+)", errors, re.MULTILINE)
+
+
+# The three helpers fit until the main process grows. Losing any one of them is then enough.
+THREE_HELPERS = """
+pids = {helper("small", 40), helper("large", 70), helper("medium", 60)}
+hold(35)
+pids.remove(os.wait()[0])
+time.sleep(0.3)
+end(pids)
+"""
+
+
+def test_only_the_largest_helper_goes():
+    assert stopped(run(OPTIONS, *python(THREE_HELPERS))[1]) == ["large"]
+
+
+def test_rank_comes_before_size():
+    _, errors = run(OPTIONS + " --expend sm* --expend large", *python(THREE_HELPERS))
+    assert stopped(errors) == ["small"], errors
+
+
+def test_a_kept_helper_is_passed_over():
+    assert stopped(run(OPTIONS + " --keep large", *python(THREE_HELPERS))[1]) == ["medium"]
+
+
+def test_the_main_process_goes_last():
+    script = "helper('small', 10); helper('large', 20); hold(210); time.sleep(60)"
+    _, errors = run(OPTIONS, *python(script), code=124)
+    assert stopped(errors) == ["large", "small", "boss"], errors
+
+
+def test_the_main_process_goes_at_its_own_limit():
+    _, errors = run(OPTIONS + " --main-limit 50M", *python("hold(60); time.sleep(60)"), code=124)
+    assert stopped(errors) == ["boss"] and "its own limit" in errors, errors
+
+
+def test_a_helper_that_ignores_sigterm_is_killed():
+    script = "helper('deaf', 210, on_term=signal.SIG_IGN); sys.exit(os.wait()[1])"
+    run(OPTIONS + " --grace 100ms", *python(script), code=9)
+
+
+def test_a_suspended_helper_gets_to_clean_up():
+    script = """
+pid = helper("asleep", 170, on_term=lambda *_: os._exit(5))
+os.kill(pid, signal.SIGSTOP)
+hold(32)
+sys.exit(os.waitstatus_to_exitcode(os.wait()[1]))
+"""
+    run(OPTIONS + " --grace 30s", *python(script), code=5)
+
+
+TWO_HOGS_IN_TURN = """
+for _ in range(2):
+    helper("hog", 210)
+    assert os.wait()[1] == signal.SIGTERM
+open("done", "w").close()
+"""
+
+
+def test_a_full_error_pipe_does_not_hold_up_the_ceiling():
+    reader, writer = os.pipe()
+    os.set_blocking(writer, False)
+    os.write(writer, b"\n" * (8 << 20))  # Only what fits is written.
+    os.set_blocking(writer, True)
+    process = start(OPTIONS, *python(TWO_HOGS_IN_TURN), stderr=writer)
+    os.close(writer)
+    wait_until(lambda: os.path.exists("done"))
+    assert open(reader).read().count("treecap: stopping hog") == 2
+    finish(process, 0)
+
+
+def test_a_closed_error_pipe_does_not_end_the_run():
+    reader, writer = os.pipe()
+    os.close(reader)
+    finish(start(OPTIONS, *python(TWO_HOGS_IN_TURN), stderr=writer), 0)
+
+
+run_tests(globals())
