@@ -1,4 +1,4 @@
-// Writes the files of /proc on a fake disk. A process's start time is its pid unless it's given.
+// Writes the files of /proc on a fake disk. A process's start time is its pid.
 import io
 
 pub fn stat_line(
@@ -8,10 +8,10 @@ pub fn stat_line(
   state: Str = "S",
   threads: Int = 1,
   flags: Int = 0,
-  start_time: Int? = none,
+  handled_signals: Int = 0,
 ) -> Text {
   "{pid} ({name}) {state} {parent} 7 7 0 -1 {flags} 64 211 1 2 0 0 0 0 20 0 {threads} 0 "
-    + "{start_time else pid} 2654208 379 18446744073709551615 1 2 3 0 0 0 0 0 65538 1 0 0 17 0\n"
+    + "{pid} 2654208 379 18446744073709551615 1 2 3 0 0 0 0 0 {handled_signals} 1 0 0 17 0\n"
 }
 
 pub fn rollup(pss: Int, swap_pss: Int = 0) -> Text {

@@ -3,6 +3,7 @@ import tasks
 import ./helpers { process }
 import ./sample { Kib, ProcessId, Role, Sample }
 import ./tree { Force, Tree }
+import ./warning { WarningSignal }
 
 // How long a process takes to end after each signal. A `privileged` one can't be signaled.
 pub table Temper | after_term: Duration | after_kill: Duration {
@@ -26,6 +27,7 @@ pub data FakeTree {
   shared_kib: Kib = 0,  // divided among the processes that are running
   elapsed: Duration = 0s,
   signals: List<(Int, Force)> = [],
+  warned: List<Int> = [],
   announcements: List<Text> = [],
 }
 
@@ -58,6 +60,11 @@ pub FakeTree is Tree {
     delay = if force is :kill { actor.temper.after_kill } else { actor.temper.after_term }
     actor.lifetime = min(actor.lifetime, @elapsed + delay)
     @signals.push((id.pid, force))
+    :sent
+  }
+
+  fn warn(edit self, id: ProcessId, _signal: WarningSignal) -> Tree.warn {
+    @warned.push(id.pid)
     :sent
   }
 

@@ -5,6 +5,7 @@ import ./notices { Notices }
 import ./sample { ProcessId }
 import ./sampler { Sampler }
 import ./tree { Force, Tree }
+import ./warning { WarningSignal }
 
 pub data LiveTree { job: Job, sampler: Sampler, notices: Notices }
 
@@ -34,6 +35,15 @@ pub LiveTree is Tree {
     }
 
     :sent
+  }
+
+  fn warn(edit self, id: ProcessId, signal: WarningSignal) -> Tree.warn {
+    was_sent = warning.send(id, signal) catch e {
+      @notices.add("can't warn pid {id.pid}: {e}")
+      false
+    }
+
+    if was_sent { :sent } else { :skipped }
   }
 
   fn announce(edit self, message: Str) { @notices.add(message) }

@@ -4,6 +4,7 @@ import settings
 import ./policy { Limits }
 import ./ranking { Ranking }
 import ./sample { Kib }
+import ./warning { WarningSignal }
 import ./watch { Config }
 
 // An amount of memory, such as 512M or 1.5G.
@@ -28,19 +29,23 @@ type Interval = Duration where it >= 1ms, "has to be at least 1ms"
 
 // Runs a command, and holds it and all of its helpers under one memory ceiling.
 pub data Options {
-  hard: Amount,                // stop helpers while the tree uses more than this, such as 8G
-  main_limit: Amount?,         // stop the main process if it alone uses more than this
-  expend: List<Text>,          // helpers to give up first, in the order given, such as 'cc1*'
-  keep: List<Text>,            // helpers that aren't expendable
-  grace: Duration = 2s,        // the time from SIGTERM to SIGKILL
+  hard: Amount,  // stop helpers while the tree uses more than this, such as 8G
+  soft: Amount?,  // warn the tree when it uses more than this (80% of --hard by default)
+  warn_signal: WarningSignal = :urg,  // the signal that warns
+  main_limit: Amount?,  // stop the main process if it alone uses more than this
+  expend: List<Text>,  // helpers to give up first, in the order given, such as 'cc1*'
+  keep: List<Text>,  // helpers that aren't expendable
+  grace: Duration = 2s,  // the time from SIGTERM to SIGKILL
   interval: Interval = 200ms,  // the time between samples
-  top: Size = 10,              // how many processes the report lists by name
+  top: Size = 10,  // how many processes the report lists by name
   program: cli.Setting,
   arguments: cli.Rest,
-}
+} where soft is none or (soft is some(amount) and amount.kib <= hard.kib), "--soft is above --hard"
 
 pub Options is cli.Cli {
   hard as "--hard SIZE",
+  soft as "--soft SIZE",
+  warn_signal as "--warn-signal",
   main_limit as "--main-limit SIZE",
   expend as "--expend PATTERN",
   keep as "--keep PATTERN",
@@ -51,6 +56,8 @@ pub Options is cli.Cli {
 pub fn Options.config(self) -> Config {
   Config {
     limits: Limits { hard: @hard.kib, main: @main_limit?.kib },
+    soft: @soft?.kib else (@hard.kib * 4 / 5),
+    warning_signal: @warn_signal,
     interval: @interval,
     grace: @grace,
   }

@@ -1,7 +1,7 @@
 // Reads what Linux says about processes in /proc. Any process may end between two reads, so that
 // is never a failure here.
 import io
-import unix { FileInfo }
+import unix { FileInfo, SignalKind }
 import ./sample { Kib, ProcessId }
 
 const forked_without_exec = 0x40  // PF_FORKNOEXEC, among a process's flags
@@ -15,6 +15,11 @@ pub data Stat {
   has_called_exec: Bool = true,
   is_in_foreground: Bool = false,  // Its terminal sends it Ctrl-C.
   resident_pages: Int = 0,
+  handled_signals: Int = 0,  // a bit for each of the signals 1 to 31
+}
+
+pub fn Stat.handles(self, signal: SignalKind) -> Bool {
+  ((@handled_signals >> (signal.number - 1)) & 1) == 1
 }
 
 pub data Malformed { pid: Int, file: Text }
@@ -103,6 +108,7 @@ fn parse_stat(pid: Int, line: [u8]) -> Stat? {
     has_called_exec: ((try number_field(fields, 9)) & forked_without_exec) == 0,
     is_in_foreground: (try number_field(fields, 5)) == (try number_field(fields, 8)),
     resident_pages: try number_field(fields, 24),
+    handled_signals: try number_field(fields, 34),
   }
 }
 

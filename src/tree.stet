@@ -1,5 +1,6 @@
 // The running tree as the watch sees it. src/live_tree.stet provides the real one.
 import ./sample { ProcessId, Sample }
+import ./warning { WarningSignal }
 
 pub type Force = terminate | kill
 
@@ -12,6 +13,8 @@ pub port Tree {
   has_main_ended() readonly -> Bool
 
   signal(id: ProcessId, force: Force) -> sent | gone | refused(Text)
+
+  warn(id: ProcessId, signal: WarningSignal) within forever -> sent | skipped
 
   // Tells the user of something as it happens, without ever waiting for them to read it.
   announce(message: Str)

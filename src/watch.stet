@@ -2,8 +2,9 @@
 import ./history { History, Stop }
 import ./policy { Limits }
 import ./report
-import ./sample { Member, ProcessId, Sample }
+import ./sample { Kib, Member, ProcessId, Sample }
 import ./tree { Force, Tree }
+import ./warning { Alarm, WarningSignal }
 
 // The longest time between samples while a process is being stopped.
 const stopping_interval = 20ms
@@ -12,18 +13,31 @@ const stopping_interval = 20ms
 const kill_timeout = 10s
 
 // `grace` is the time from SIGTERM to SIGKILL.
-pub data Config { limits: Limits, interval: Duration, grace: Duration }
+pub data Config {
+  limits: Limits,
+  soft: Kib,
+  warning_signal: WarningSignal,
+  interval: Duration,
+  grace: Duration,
+}
 
 type Watch {
   config: Config,
   started: MonotonicTime,
   history: History,
+  alarm: Alarm,
   unstoppable: List<ProcessId> = [],
 }
 
 // Watches the tree until its run is over.
 pub fn run(config: Config) -> History {
-  var watch = Watch { config, started: Clock.monotonic(), history: History() }
+  var watch = Watch {
+    config,
+    started: Clock.monotonic(),
+    history: History(),
+    alarm: Alarm(config.soft),
+  }
+
   watch.enforce(config.limits)
   watch.history
 }
@@ -134,6 +148,7 @@ fn Watch.measure(edit self) -> Sample? {
   problem = match Tree.measure() {
     :measured(sample) => {
       @history.add_sample(sample, Clock.monotonic() - @started)
+      if @alarm.observe(sample.total_kib()) { @warn(sample) }
       return sample
     }
     :failed(cause) => cause
@@ -143,4 +158,18 @@ fn Watch.measure(edit self) -> Sample? {
   if @history.failed_sample_count == 0 { Tree.announce("can't take a sample: {problem}") }
   @history.add_failed_sample()
   none
+}
+
+fn Watch.warn(self, sample: Sample) {
+  signal = @config.warning_signal
+  var warned = 0
+  for member in sample.members {
+    if Tree.warn(member.id, signal) is :sent { warned += 1 }
+  }
+
+  everyone = sample.members.size.with_noun("process", "processes")
+  Tree.announce(
+    "{report.size(sample.total_kib())} is over the soft ceiling of {report.size(@config.soft)}: "
+      + "sent SIG{signal.name.upper_ascii()} to {warned} of {everyone}"
+  )
 }

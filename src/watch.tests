@@ -3,7 +3,14 @@ import ./fake_tree { Actor, FakeTree }
 import ./helpers { process }
 import ./sample { Kib }
 
-const usual = Config { limits: Limits { hard: 100 }, interval: 250ms, grace: 2s }
+// Its soft ceiling is out of reach, to keep warnings out of the tests of stopping.
+const usual = Config {
+  limits: Limits { hard: 100 },
+  soft: 1 << 40,
+  warning_signal: :urg,
+  interval: 250ms,
+  grace: 2s,
+}
 
 with Tree = FakeTree { actors: [] }
 
@@ -84,4 +91,12 @@ test "a main process that ends just before its signal wasn't stopped" {
 
   Tree.signal.answer_next(:gone)
   expect not run(usual).was_main_stopped()
+}
+
+test "the soft ceiling warns the whole tree once, and stops nobody" {
+  Tree.actors = [main_using([10, 60, 70]), Actor { pid: 3, sizes: [30], lifetime: 9s }]
+  _ = run(Config { ..usual, soft: 80 })
+  expect Tree.warned == [2, 3] and Tree.signals.is_empty()
+  expect Tree.announcements
+    == ["90.0 KiB is over the soft ceiling of 80.0 KiB: sent SIGURG to 2 of 2 processes"]
 }
