@@ -31,6 +31,9 @@ type Watch {
 
 // Watches the tree until its run is over.
 pub fn run(config: Config) -> History {
+  claim before Watch.stop_leftovers(_) { last Tree.has_main_ended returned true }
+  claim never uses Tree.signal except [Watch.enforce, Watch.stop_leftovers]
+
   var watch = Watch {
     config,
     started: Clock.monotonic(),
@@ -39,6 +42,7 @@ pub fn run(config: Config) -> History {
   }
 
   watch.enforce(config.limits)
+  watch.stop_leftovers()
   watch.history
 }
 
@@ -76,7 +80,7 @@ fn Watch.stop(edit self, stop: Stop) {
   claim before Tree.signal(id, _) { id == stop.verdict.victim.id }
 
   victim = stop.verdict.victim
-  if not @send(victim, :terminate) {
+  if @send_to_each([victim], :terminate).is_empty() {
     _ = Tree.pause(stopping_interval)  // Every round has to let exits and signals be noticed.
     return
   }
@@ -86,17 +90,53 @@ fn Watch.stop(edit self, stop: Stop) {
   @kill_after_grace([victim], stop.total_kib)
 }
 
+// Stops the helpers that have outlived the main process, since they'd run on with no ceiling.
+fn Watch.stop_leftovers(edit self) {
+  // Some are about to finish, as a `tee` is that's writing the last of the output.
+  hard = @config.limits.hard
+  _ = @wait_for(@find_leftovers().members, @config.grace, sample => sample.total_kib() > hard)
+
+  leftovers = @find_leftovers()
+  asked = @send_to_each(leftovers.members, :terminate)
+  for helper in asked {
+    Tree.announce("stopping {report.describe(helper)}: it has outlived the main process")
+  }
+
+  @kill_after_grace(asked, leftovers.total_kib())
+
+  // Those may have started others meanwhile, which would do the same if they had the time.
+  loop {
+    latecomers = @find_leftovers().members
+    if latecomers.is_empty() { return }
+    @kill(latecomers)
+  }
+}
+
+// A sample misses both a process that forks and exits during it and the child, so an empty one is
+// checked by another.
+fn Watch.find_leftovers(edit self) -> Sample {
+  for _ in 0..2 {
+    sample = @measure() else continue
+    members = sample.members.filter(member => not @unstoppable.has(member.id))
+    if not members.is_empty() { return Sample { members } }
+  }
+
+  Sample {}
+}
+
 // The targets were sent SIGTERM when the tree used `total_kib`.
 fn Watch.kill_after_grace(edit self, targets: [Member], total_kib: Int) {
   claim before Tree.signal(id, _) { targets.any(target => target.id == id) }
 
   limits = @config.limits
   survivors = @wait_for(targets, @config.grace, sample => ends_grace(sample, limits, total_kib))
-  var killed = List<Member>()
-  for survivor in survivors {
-    if @send(survivor, :kill) { killed.push(survivor) }
-  }
+  @kill(survivors)
+}
 
+fn Watch.kill(edit self, targets: [Member]) {
+  claim before Tree.signal(id, _) { targets.any(target => target.id == id) }
+
+  killed = @send_to_each(targets, :kill)
   for stuck in @wait_for(killed, kill_timeout, _ => false) {
     @give_up_on(stuck, "it outlived SIGKILL")
   }
@@ -131,11 +171,21 @@ fn Watch.wait_for(
   survivors
 }
 
-// Returns whether the signal was delivered.
-fn Watch.send(edit self, target: Member, force: Force) -> Bool {
-  delivery = Tree.signal(target.id, force)
-  if delivery is :refused(why) { @give_up_on(target, why) }
-  delivery is :sent
+// Returns the targets that the signal reached.
+fn Watch.send_to_each(edit self, targets: [Member], force: Force) -> List<Member> {
+  claim before Tree.signal(id, _) { targets.any(target => target.id == id) }
+  claim every target in result { targets.has(target) }
+
+  var reached = List<Member>()
+  for target in targets {
+    match Tree.signal(target.id, force) {
+      :sent => reached.push(target)
+      :gone => {}
+      :refused(why) => @give_up_on(target, why)
+    }
+  }
+
+  reached
 }
 
 fn Watch.give_up_on(edit self, target: Member, why: Str) {

@@ -1,5 +1,5 @@
 import sim
-import ./fake_tree { Actor, FakeTree }
+import ./fake_tree { Actor, FakeTree, Temper }
 import ./helpers { process }
 import ./sample { Kib }
 
@@ -99,4 +99,59 @@ test "the soft ceiling warns the whole tree once, and stops nobody" {
   expect Tree.warned == [2, 3] and Tree.signals.is_empty()
   expect Tree.announcements
     == ["90.0 KiB is over the soft ceiling of 80.0 KiB: sent SIGURG to 2 of 2 processes"]
+}
+
+test "helpers that outlive the main process get time to finish, and are then stopped" {
+  Tree.actors = [
+    main_using([10]),
+    Actor { pid: 3, sizes: [10], lifetime: 21s },
+    Actor { pid: 4, sizes: [10], role: :kept },
+    Actor { pid: 5, sizes: [10], temper: :deaf },
+  ]
+
+  expect run(usual).stops.is_empty()
+  expect Tree.signals == [(4, :terminate), (5, :terminate), (5, :kill)]
+}
+
+type Small = Int where 0 <= it <= 60
+type Rank = Int where 0 <= it <= 2
+type Mortal = Temper where it is :obedient | :slow | :deaf
+data Helper { kib: Small, rank: Rank?, temper: Mortal }
+type Helpers = List<Helper> where it.size <= 8
+
+// The specification for a tree whose sizes don't change. Helper n has the pid n + 3.
+fn model_victims(main_kib: Int, helpers: [Helper]) -> List<Int> {
+  var total = main_kib + helpers.sum(helper => helper.kib), victims = List<Int>()
+  for rank in 0..=2 {
+    for kib in reverse 0..61 {
+      for at, helper in reverse helpers {
+        if total > 100 and helper.rank == rank and helper.kib == kib {
+          victims.push(at + 3)
+          total -= kib
+        }
+      }
+    }
+  }
+
+  if total > 100 { victims.push(2) }
+  victims
+}
+
+test "a whole run matches a simple model, and leaves nobody behind" (
+  main_kib: Small,
+  helpers: Helpers,
+) {
+  Tree.actors = [main_using([main_kib * 2])]
+  for at, helper in helpers {
+    Tree.actors.push(Actor {
+      pid: at + 3,
+      role: if helper.rank is some(rank) { :expendable(rank) } else { :kept },
+      sizes: [helper.kib],
+      temper: helper.temper,
+    })
+  }
+
+  expect run(usual).stops.map(stop => stop.verdict.victim.id.pid)
+    == model_victims(main_kib * 2, helpers)
+  expect Tree.sample().members.is_empty()
 }

@@ -1,0 +1,32 @@
+#!/usr/bin/env python3
+"""What becomes of real helpers that outlive the main process."""
+from harness import python, run, run_tests
+
+OPTIONS = "--hard 200M --interval 10ms"
+
+
+def is_running(pid):
+    try:
+        with open(f"/proc/{pid}/stat") as stat:
+            return stat.read().rsplit(") ", 1)[1][0] not in "ZX"
+    except (FileNotFoundError, ProcessLookupError):
+        return False
+
+
+def test_a_helper_that_is_about_to_finish_may():
+    output, _ = run(OPTIONS + " --grace 30s", "sh", "-c", "(sleep 0.3; echo last words) &")
+    assert output == "last words\n", output
+
+
+def test_a_daemon_is_stopped_with_whatever_it_starts_at_sigterm():
+    script = """
+def start_heir(*_): print(helper("heir"), flush=True); os._exit(0)
+print(helper("daemon", on_term=start_heir), helper("deaf", on_term=signal.SIG_IGN))
+sys.exit(3)
+"""
+    output, errors = run(OPTIONS + " --grace 1s", *python(script), code=3)
+    assert errors.count("it has outlived the main process") == 2, errors
+    assert [is_running(pid) for pid in output.split()] == [False] * 3, output
+
+
+run_tests(globals())
