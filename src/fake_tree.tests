@@ -25,6 +25,7 @@ pub data Actor {
 pub data FakeTree {
   actors: List<Actor>,
   shared_kib: Kib = 0,  // divided among the processes that are running
+  asked_to_end_at: Duration = forever,
   elapsed: Duration = 0s,
   signals: List<(Int, Force)> = [],
   warned: List<Int> = [],
@@ -51,6 +52,8 @@ pub FakeTree is Tree {
   }
 
   fn has_main_ended(self) -> Bool { not @sample().members.any(member => member.role is :main) }
+
+  fn was_asked_to_end(self) -> Bool { @elapsed >= @asked_to_end_at }
 
   fn signal(edit self, id: ProcessId, force: Force) -> Tree.signal {
     edit actor =

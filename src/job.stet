@@ -18,7 +18,11 @@ pub fn Ending.exit_code(self) -> u8 {
 
 pub type StartError = not_runnable | failed(FsError)
 
-pub type Job { child: exec.Child, pub readonly ending: Ending? = none }
+pub type Job {
+  child: exec.Child,
+  pub readonly ending: Ending? = none,
+  pub readonly was_asked_to_end: Bool = false,
+}
 
 pub fn Job.start(program: Setting, arguments: [Text]) -> Job {
   options = exec.Start {
@@ -45,6 +49,7 @@ pub fn Job.wait(edit self, duration: Duration) {
   deadline = Clock.monotonic() + duration
   while Clock.monotonic() < deadline {
     :received(signal) = Inbox.next(max(deadline - Clock.monotonic(), 0s)) else return
+    if signal is :term | :int | :hup | :quit { @was_asked_to_end = true }
     if signal is not :chld { @forward(signal) } else if @collect_exits() { return }
   }
 }

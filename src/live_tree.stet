@@ -23,6 +23,8 @@ pub LiveTree is Tree {
 
   fn has_main_ended(self) -> Bool { @job.ending is not none }
 
+  fn was_asked_to_end(self) -> Bool { @job.was_asked_to_end }
+
   fn signal(self, id: ProcessId, force: Force) -> Tree.signal {
     kind: SignalKind = if force is :kill { :kill } else { :term }
     if ProcessControl.signal_exact(id.pid, id.start_time, kind) is :failed(cause) {

@@ -35,6 +35,7 @@ pub data Options {
   main_limit: Amount?,  // stop the main process if it alone uses more than this
   expend: List<Text>,  // helpers to give up first, in the order given, such as 'cc1*'
   keep: List<Text>,  // helpers that aren't expendable
+  wait: Bool,  // let helpers run on after the main process, and wait for them
   grace: Duration = 2s,  // the time from SIGTERM to SIGKILL
   interval: Interval = 200ms,  // the time between samples
   top: Size = 10,  // how many processes the report lists by name
@@ -60,6 +61,7 @@ pub fn Options.config(self) -> Config {
     warning_signal: @warn_signal,
     interval: @interval,
     grace: @grace,
+    waits_for_helpers: @wait,
   }
 }
 

@@ -12,6 +12,9 @@ pub port Tree {
 
   has_main_ended() readonly -> Bool
 
+  // Whether this program has been sent a signal such as SIGTERM or Ctrl-C's.
+  was_asked_to_end() readonly -> Bool
+
   signal(id: ProcessId, force: Force) -> sent | gone | refused(Text)
 
   warn(id: ProcessId, signal: WarningSignal) within forever -> sent | skipped

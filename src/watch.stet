@@ -12,13 +12,13 @@ const stopping_interval = 20ms
 // A process that outlives SIGKILL by this long is taken to be stuck in the kernel.
 const kill_timeout = 10s
 
-// `grace` is the time from SIGTERM to SIGKILL.
 pub data Config {
   limits: Limits,
   soft: Kib,
   warning_signal: WarningSignal,
   interval: Duration,
-  grace: Duration,
+  grace: Duration,                  // the time from SIGTERM to SIGKILL
+  waits_for_helpers: Bool = false,  // The run goes on after the main process has ended.
 }
 
 type Watch {
@@ -61,7 +61,7 @@ fn Watch.enforce(edit self, limits: Limits) {
   claim never uses Tree.signal except [Watch.stop]
 
   var was_over = false
-  while not Tree.has_main_ended() {
+  while not Tree.has_main_ended() or @is_waiting_for_helpers() {
     if @measure() is some(sample)
         and policy.choose_victim(sample, limits, @unstoppable) is some(verdict) {
       // Processes are read one at a time, so a sample can count shared pages twice if one of their
@@ -73,6 +73,18 @@ fn Watch.enforce(edit self, limits: Limits) {
       _ = Tree.pause(@config.interval)
     }
   }
+}
+
+// Kept helpers that pass the ceiling by themselves end the wait, as they'd have ended the main
+// process.
+fn Watch.is_waiting_for_helpers(edit self) -> Bool {
+  if not @config.waits_for_helpers or Tree.was_asked_to_end() or @history.was_main_stopped() {
+    return false
+  }
+
+  leftovers = @find_leftovers()
+  kept = Sample { members: leftovers.members.filter(member => member.role is :kept) }
+  not leftovers.members.is_empty() and kept.total_kib() <= @config.limits.hard
 }
 
 // Returns once the victim has ended and its memory is free, or it has proved unstoppable.

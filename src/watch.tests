@@ -113,6 +113,34 @@ test "helpers that outlive the main process get time to finish, and are then sto
   expect Tree.signals == [(4, :terminate), (5, :terminate), (5, :kill)]
 }
 
+const waiting = Config { ..usual, waits_for_helpers: true }
+
+test "helpers that are waited for stay under the ceiling" {
+  Tree.actors = [
+    Actor { ..main_using([10]), lifetime: 1s },
+    Actor { pid: 3, sizes: [10], lifetime: 30s },
+    Actor { pid: 4, sizes: [10, 10, 10, 10, 10, 95] },
+  ]
+
+  expect run(waiting).stops.size == 1
+  expect Tree.signals == [(4, :terminate)] and Tree.elapsed >= 30s
+}
+
+test "the wait ends at a signal, when the main process is stopped, or when kept helpers are too large" {
+  Tree.actors = [
+    Actor { ..main_using([10]), lifetime: 1s },
+    Actor { pid: 3, sizes: [10], role: :kept },
+  ]
+  match each(0..3) {
+    0 => Tree.asked_to_end_at = 5s
+    1 => Tree.actors[0].sizes = [200]
+    else => Tree.actors[1].sizes = [10, 10, 200]
+  }
+
+  _ = run(waiting)
+  expect Tree.signals.last() == (3, :terminate) and Tree.elapsed < 10s
+}
+
 type Small = Int where 0 <= it <= 60
 type Rank = Int where 0 <= it <= 2
 type Mortal = Temper where it is :obedient | :slow | :deaf

@@ -1,6 +1,6 @@
 #!/usr/bin/env python3
 """What becomes of real helpers that outlive the main process."""
-from harness import python, run, run_tests
+from harness import finish, python, run, run_tests, start
 
 OPTIONS = "--hard 200M --interval 10ms"
 
@@ -27,6 +27,20 @@ sys.exit(3)
     output, errors = run(OPTIONS + " --grace 1s", *python(script), code=3)
     assert errors.count("it has outlived the main process") == 2, errors
     assert [is_running(pid) for pid in output.split()] == [False] * 3, output
+
+
+def test_wait_lets_a_helper_finish():
+    script = "(sleep 0.5; echo done) & exit 3"
+    output, _ = run(OPTIONS + " --grace 0s --wait", "sh", "-c", script, code=3)
+    assert output == "done\n", output
+
+
+def test_sigterm_ends_the_wait():
+    process = start(OPTIONS + " --grace 0s --wait", "sh", "-c", "trap '' TERM; sleep 99 & echo $!")
+    pid = int(process.stdout.readline())
+    process.terminate()
+    finish(process, 0)
+    assert not is_running(pid)
 
 
 run_tests(globals())
