@@ -8,6 +8,7 @@ import unix { Machine, Process, SignalKind }
 import ./history { History }
 import ./inbox { Inbox, QueuedSignals }
 import ./job { Ending, Job }
+import ./json_report
 import ./live_tree { LiveTree }
 import ./notices { Notices }
 import ./options { Options }
@@ -62,16 +63,23 @@ fn run_watched(options: Options, signals: SignalQueue) -> (History, Ending?) {
 fn run(options: Options) -> u8 {
   (history, main_ending) =
     sockets.receive_signals(inbox.caught_signals, signals => run_watched(options, signals))
-  io.print_error(report.as_text(history, options.top).trim_end())
-  if history.was_main_stopped() { return main_stopped_code }
   ending = main_ending else panic("the watch lasts until the main process ends")
+  exit_code = if history.was_main_stopped() { main_stopped_code } else { ending.exit_code() }
+  io.print_error(report.as_text(history, options.top).trim_end())
+  if options.report is some(file) {
+    io.save_or_print(file.path(), add => add(json_report.encode(history, exit_code))) catch e {
+      fail Failure {
+        message: "the run ended with code {exit_code}, but its report wasn't saved: {e}",
+      }
+    }
+  }
 
   // A shell leaves its loop at Ctrl-C only if its child died of that signal.
-  if ending is :killed(signal) and signal == SignalKind.int.number {
+  if ending is :killed(_) and exit_code == SignalKind.int.exit_code() {
     Signals.exit_with_signal(:int)
   }
 
-  ending.exit_code()
+  exit_code
 }
 
 fn main() -> u8 {

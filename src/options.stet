@@ -39,6 +39,7 @@ pub data Options {
   grace: Duration = 2s,  // the time from SIGTERM to SIGKILL
   interval: Interval = 200ms,  // the time between samples
   top: Size = 10,  // how many processes the report lists by name
+  report: cli.File?,  // also save the report in this file, as JSON
   program: cli.Setting,
   arguments: cli.Rest,
 } where soft is none or (soft is some(amount) and amount.kib <= hard.kib), "--soft is above --hard"

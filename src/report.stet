@@ -22,7 +22,7 @@ fn shares_of(peak: Sample, top: Size) -> List<Share> {
   }
 
   var shares = List<Share>(), others_kib = 0
-  members = largest_first(peak)
+  members = peak.largest_first()
   for at, member in members {
     if at < top { shares.push(:one(member)) } else { others_kib += member.kib }
   }
@@ -30,8 +30,6 @@ fn shares_of(peak: Sample, top: Size) -> List<Share> {
   if members.size > top { shares.push(:others(members.size - top, others_kib)) }
   shares
 }
-
-fn largest_first(sample: Sample) -> List<Member> { sample.members.sorted_by(member => -member.kib) }
 
 // The table is in whole KiB, as sampled, so that no rounding keeps its rows from adding up.
 pub fn as_text(history: History, top: Size) -> Text {
@@ -67,7 +65,7 @@ fn Share.row(self) -> List<Text> {
   }
 }
 
-table role_name(role: Role) -> Str {
+pub table role_name(role: Role) -> Str {
   :main          => "main"
   :kept          => "kept"
   :expendable(_) => "helper"

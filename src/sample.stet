@@ -21,3 +21,5 @@ pub data Member {
 pub data Sample { members: List<Member> = [] }
 
 pub fn Sample.total_kib(self) -> Int { @members.sum(member => member.kib) }
+
+pub fn Sample.largest_first(self) -> List<Member> { @members.sorted_by(member => -member.kib) }

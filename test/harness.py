@@ -1,5 +1,6 @@
 """What the test scripts share. They run the built program, $PROGRAM, in an empty folder."""
 import os
+import re
 import subprocess
 import sys
 import time
@@ -36,7 +37,8 @@ def python(script):
 
 def peak_of(errors):
     """Checks that a report's rows add up, and returns its total and its (name, size)s in MiB."""
-    rows = [line.split() for line in errors.split("NAME\n")[1].splitlines()]
+    table = re.search(r"NAME\n(.* total)\n", errors, re.DOTALL)[1]
+    rows = [line.split() for line in table.splitlines()]
     *shares, (_, total) = [(row[-1], int(row[0].replace(",", ""))) for row in rows]
     assert sum(kib for _, kib in shares) == total, errors
     return total / 1024, [(name, kib / 1024) for name, kib in shares]

@@ -1,9 +1,10 @@
 #!/usr/bin/env python3
 """Which real processes are stopped at the hard ceiling."""
+import json
 import os
 import re
 
-from harness import finish, python, run, run_tests, start, wait_until
+from harness import finish, peak_of, python, run, run_tests, start, wait_until
 
 OPTIONS = "--hard 200M --interval 10ms"
 
@@ -24,6 +25,16 @@ end(pids)
 
 def test_only_the_largest_helper_goes():
     assert stopped(run(OPTIONS, *python(THREE_HELPERS))[1]) == ["large"]
+
+
+def test_the_json_report():
+    _, errors = run(OPTIONS + " --top 1 --report r.json", *python(THREE_HELPERS))
+    report = json.load(open("r.json"))
+    assert sum(share["kib"] for share in report["shares"]) == report["peak_kib"] > 200 << 10
+    assert report["peak_kib"] / 1024 == peak_of(errors)[0] and report["exit_code"] == 0
+    assert [share["name"] for share in report["shares"]][:2] == ["large", "medium"], report
+    [stop] = report["stops"]
+    assert (stop["process"]["name"], stop["reason"]) == ("large", "over_ceiling"), stop
 
 
 def test_rank_comes_before_size():

@@ -35,6 +35,16 @@ def test_a_command_that_cannot_start():
     run(ROOMY, "./plain", code=126)
 
 
+def test_the_commands_own_options_are_not_the_wrappers():
+    run(ROOMY + " --report ours.json", "true", "--report", "theirs.json")
+    assert os.listdir() == ["ours.json"]
+
+
+def test_a_report_that_cannot_be_saved():
+    _, errors = run(ROOMY + " --report missing/r.json", "false", code=125)
+    assert "ended with code 1, but its report wasn't saved" in errors, errors
+
+
 def test_signals_reach_the_command():
     for name in ["TERM", "INT", "HUP", "QUIT", "USR1", "USR2"]:
         script = f"trap 'exit 9' {name}; echo ready; for i in $(seq 999); do sleep 0.05; done"
