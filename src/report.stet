@@ -24,6 +24,10 @@ fn shares_of(peak: Sample, top: Size) -> List<Share> {
   var shares = List<Share>(), others_kib = 0
   members = peak.largest_first()
   for at, member in members {
+    invariant shares.sum(share => share.kib()) + others_kib
+      == members[..at].sum(listed => listed.kib)
+    invariant at > top or others_kib == 0
+
     if at < top { shares.push(:one(member)) } else { others_kib += member.kib }
   }
 
