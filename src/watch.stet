@@ -82,7 +82,9 @@ fn Watch.is_waiting_for_helpers(edit self) -> Bool {
     return false
   }
 
+  failures_before = @history.failed_sample_count
   leftovers = @find_leftovers()
+  if @history.failed_sample_count > failures_before { return true }  // They may still be there.
   kept = Sample { members: leftovers.members.filter(member => member.role is :kept) }
   not leftovers.members.is_empty() and kept.total_kib() <= @config.limits.hard
 }

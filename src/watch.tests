@@ -126,6 +126,13 @@ test "helpers that are waited for stay under the ceiling" {
   expect Tree.signals == [(4, :terminate)] and Tree.elapsed >= 30s
 }
 
+test "failed samples don't end the wait" {
+  Tree.actors = [Actor { pid: 3, sizes: [10], lifetime: 30s }]
+  for _ in 0..2 { Tree.measure.answer_next(:failed("too many open files")) }
+  _ = run(waiting)
+  expect Tree.signals.is_empty() and Tree.elapsed >= 30s
+}
+
 test "the wait ends at a signal, when the main process is stopped, or when kept helpers are too large" {
   Tree.actors = [
     Actor { ..main_using([10]), lifetime: 1s },
