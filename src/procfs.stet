@@ -47,6 +47,9 @@ pub fn stat(pid: Int) -> Stat? {
   parse_stat(pid, line) else fail Malformed { pid, file: "stat" }
 }
 
+// Returns this program's pid as /proc numbers it.
+pub fn own_pid() -> Int? { io.read("/proc/self/stat").cut(' ').0.to_int() }
+
 // Returns a process's command line, which is empty once it's exiting.
 pub fn arguments(pid: Int) -> List<Text> {
   line = read_unless_gone("/proc/{pid}/cmdline") else return []

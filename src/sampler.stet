@@ -7,8 +7,16 @@ import ./sample { Kib, Member, Role, Sample }
 
 pub type Sampler { lineage: Lineage, page_bytes: Int, ranking: Ranking }
 
+// With another PID namespace's /proc, a stranger's descendants would be taken for the tree.
+pub data ForeignProc {}
+
+pub ForeignProc is Shown {
+  fn text(self) -> LogLine { "/proc belongs to another PID namespace" }
+}
+
 // Call this before the command starts. It fails if /proc doesn't give proportional sizes.
 pub fn Sampler.new(own_pid: Int, page_bytes: Int, take ranking: Ranking) -> Sampler {
+  if procfs.own_pid() != own_pid { fail ForeignProc {} }
   _ = io.read("/proc/{own_pid}/smaps_rollup")
   Sampler { lineage: Lineage(own_pid, procfs.processes()), page_bytes, ranking }
 }

@@ -8,8 +8,14 @@ fn add_process(pid: Int, name: Str, parent: Int, pss: Int, flags: Int = 0) {
   write_proc_file(pid, "smaps_rollup", rollup(pss))
 }
 
+fn add_self(pid: Int) {
+  io.make_folders("/proc/self")
+  io.save("/proc/self/stat", stat_line(pid, "treecap", 1))
+}
+
 // This program is process 10, and has started make as process 11.
 fn sampler_of_make() -> Sampler {
+  add_self(10)
   add_process(10, "treecap", parent: 1, pss: 900)
   sampler = Sampler(10, 4096, Ranking { keep: ["cc1 precious.c"] })
   add_process(11, "make", parent: 10, pss: 100)
@@ -56,6 +62,12 @@ test "a process that is exiting is still in the tree" {
 }
 
 test "a machine that doesn't give proportional sizes is refused" {
-  write_proc_file(10, "stat", stat_line(10, "treecap", 1))
+  add_self(10)
   expect Sampler(10, 4096, Ranking {}) fails io.Error { reason: :missing, .. }
+}
+
+test "another PID namespace's /proc is refused" {
+  add_self(4000)
+  add_process(10, "stranger", parent: 1, pss: 900)
+  expect Sampler(10, 4096, Ranking {}) fails ForeignProc {}
 }
