@@ -1,6 +1,6 @@
 #!/usr/bin/env python3
 """What becomes of real helpers that outlive the main process."""
-from harness import finish, python, run, run_tests, start
+from harness import finish, peak_of, python, run, run_tests, start
 
 OPTIONS = "--hard 200M --interval 10ms"
 
@@ -27,6 +27,14 @@ sys.exit(3)
     output, errors = run(OPTIONS + " --grace 1s", *python(script), code=3)
     assert errors.count("it has outlived the main process") == 2, errors
     assert [is_running(pid) for pid in output.split()] == [False] * 3, output
+
+
+def test_a_thousand_helpers_are_all_counted_and_stopped():
+    script = "for i in $(seq 1000); do sleep 99 & echo $!; done"
+    output, errors = run("--hard 4G --grace 0s --top 2000", "sh", "-c", script)
+    assert not any(is_running(pid) for pid in output.split())
+    assert errors.count("it has outlived the main process") == 1000
+    peak_of(errors)
 
 
 def test_wait_lets_a_helper_finish():
