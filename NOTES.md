@@ -1,7 +1,7 @@
 # Notes
 
 ## Open questions
-- **What if the main process is over the hard ceiling by itself, and keeps starting helpers?** The spec spares it while any expendable helper remains, so its helpers are stopped as they come, and it may never be. That is followed to the letter. `--main-limit` closes the gap, and has no default because the spec gives none. Should it default to the hard ceiling?
+- **What if the main process is over the hard ceiling by itself, and keeps starting helpers?** The spec spares it while any expendable helper remains, so its helpers are stopped as they come, and it may never be. In the same way, a stream of first-ranked helpers shields a large one that ranks after them. The spec is followed to the letter. `--main-limit` closes the first gap, and has no default because the spec gives none. Should it default to the hard ceiling?
 - **Is a helper that the user didn't rank expendable?** Taken as yes, after all the ranked ones. `--keep` says otherwise.
 - **Which signal warns, and who gets it?** Taken as SIGURG to the whole tree, because a process that doesn't expect it ignores it. SIGUSR1 would kill most programs.
 - **What becomes of helpers that outlive the main process?** Taken as: they are stopped, so that none runs on without a ceiling. `--wait` watches them until they finish instead.
@@ -14,3 +14,24 @@
 5. The shares in the report add up exactly to the peak, and the peak is the largest total that was sampled.
 6. A process that my command didn't start is never counted or signaled.
 7. A warning is never sent to a process that would die for lack of a handler.
+
+Rule 6 has one known gap. If the shell gave treecap a child before it began, as with `2> >(tee log)`, and that child's family starts and orphans a process between two samples, Linux hands the orphan to treecap with nothing to tell it from the command's own.
+
+## Other rules
+- A process is charged its Pss and its SwapPss, so being swapped out doesn't make a tree look smaller.
+- A process that this user can't inspect, such as a set-id one, is charged for all of its resident pages, and the report marks it.
+- A child that's still in its parent's address space, between vfork and exec, is charged nothing.
+- A limit is passed only by going above it, and a stop needs two samples in a row that call for one. So the peak may be above the ceiling although nothing was stopped.
+- Of two helpers with the same rank and size, the younger goes first. `--keep` wins over `--expend`.
+- A stop is for one process. Its children stay in the tree, and are ranked for themselves.
+- A stop sends SIGTERM and SIGCONT, and SIGKILL after the grace period. That period ends early if the tree grows by a further tenth of the hard ceiling.
+- A process that can't be signaled, or outlives SIGKILL by 10 s, is announced and no longer counts as expendable. Its memory still counts.
+- After a warning, the tree has to fall below nine tenths of the soft ceiling before it's warned again.
+- Helpers that outlive the main process, kept ones included, get one grace period to finish before they're all stopped together.
+- `--wait` gives way to that if the main process was stopped, if treecap was sent SIGTERM, SIGINT, SIGHUP or SIGQUIT, or if the kept helpers pass the hard ceiling by themselves.
+- Those four signals, SIGUSR1 and SIGUSR2 are passed on to the main process. SIGINT and SIGQUIT aren't while it's in a terminal's foreground, since the terminal sends them itself.
+- A sample that fails doesn't end the run. The first is announced, and the report counts them all.
+- A command that ends before the first sample has a peak of 0.
+- Messages and reports show a process's name, and never its command line, which may hold secrets.
+- A report file that can't be saved makes the exit code 125, and the message gives the code that it replaces.
+- The command gets all of treecap's variables but those that begin with `STET_`. A script needs a `#!` line.
