@@ -66,6 +66,12 @@ spec fn is_over_ceiling(sample: Sample, limits: Limits) -> Bool {
   sample.members.sum(member => member.kib) > limits.hard
 }
 
+pub spec fn is_over_a_limit(sample: Sample, limits: Limits) -> Bool {
+  is_over_ceiling(sample, limits) or any member in sample.members {
+    member.role is :main and limits.main is some(limit) and member.kib > limit
+  }
+}
+
 // What the specification asks of every stop.
 pub spec fn is_justified(
   verdict: Verdict,

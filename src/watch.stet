@@ -47,32 +47,49 @@ pub fn run(config: Config) -> History {
 }
 
 fn Watch.enforce(edit self, limits: Limits) {
+  // Each stop is called for by a sample that was taken after every earlier stop was over.
+  claim before Watch.stop(_, _) {
+    after Watch.stop(_, _) returned _ { Tree.measure returned :measured(_) }
+  }
+
+  claim never uses Tree.signal except [Watch.check]
+
+  while not Tree.has_main_ended() or @is_waiting_for_helpers() { @check(limits) }
+}
+
+// Stops one process if the tree is over a limit, and otherwise lets it run for an interval.
+fn Watch.check(edit self, limits: Limits) {
   // Every stop is called for by the latest sample.
   claim before Watch.stop(watch, stop) {
     last Tree.measure returned :measured(sample)
       and policy.is_justified(stop.verdict, sample, limits, watch.unstoppable)
   }
 
-  // That sample was taken after every earlier stop was over.
+  // It takes two samples in a row that are over a limit, and they pay for only one stop.
   claim before Watch.stop(_, _) {
-    after Watch.stop(_, _) returned _ { Tree.measure returned :measured(_) }
+    Tree.measure.calls.size == 2
+      and every Tree.measure() returned answer {
+        answer is :measured(sample) and policy.is_over_a_limit(sample, limits)
+      }
   }
 
+  claim Watch.stop.calls.size <= 1
   claim never uses Tree.signal except [Watch.stop]
 
-  var was_over = false
-  while not Tree.has_main_ended() or @is_waiting_for_helpers() {
-    if @measure() is some(sample)
-        and policy.choose_victim(sample, limits, @unstoppable) is some(verdict) {
-      // Processes are read one at a time, so a sample can count shared pages twice if one of their
-      // users exits partway through. An excess has to show in a second sample, taken at once.
-      if was_over { @stop(Stop { verdict, total_kib: sample.total_kib() }) }
-      was_over = true
-    } else {
-      was_over = false
-      _ = Tree.pause(@config.interval)
-    }
+  // Processes are read one at a time, so a sample can count shared pages twice if one of their
+  // users exits partway through. An excess has to show in a second sample, taken at once.
+  if @propose_stop(limits) is not none and @propose_stop(limits) is some(stop) {
+    @stop(stop)
+  } else {
+    _ = Tree.pause(@config.interval)
   }
+}
+
+// Takes a sample, and returns the stop that it calls for.
+fn Watch.propose_stop(edit self, limits: Limits) -> Stop? {
+  sample = try @measure()
+  verdict = try policy.choose_victim(sample, limits, @unstoppable)
+  Stop { verdict, total_kib: sample.total_kib() }
 }
 
 // Kept helpers that pass the ceiling by themselves end the wait, as they'd have ended the main

@@ -17,6 +17,11 @@ with Tree = FakeTree { actors: [] }
 // The main process is process 2, and runs for 20 s unless it's stopped.
 fn main_using(sizes: List<Kib>) -> Actor { Actor { pid: 2, role: :main, sizes, lifetime: 20s } }
 
+// Queues a sample that has only the main process, whatever the tree really holds.
+fn read_main_as(kib: Kib) {
+  Tree.measure.answer_next(:measured(Sample { members: [process(2, :main, kib)] }))
+}
+
 test "the peak is the largest total, and not the sum of each process's peak" {
   sim.set_max_delay(0ms)
   Tree.actors = [main_using([50, 40, 10]), Actor { pid: 3, sizes: [0, 30, 50], lifetime: 5s }]
@@ -54,8 +59,16 @@ test "a victim's share of common pages passes to the others, which the next samp
 
 test "one stray reading stops nobody" {
   Tree.actors = [main_using([50])]
-  Tree.measure.answer_next(:measured(Sample { members: [process(2, :main, 150)] }))
+  read_main_as(150)
   expect run(usual).stops.is_empty()
+}
+
+test "one stray reading just after a stop costs no second process" {
+  Tree.actors = [main_using([50]), Actor { pid: 3, sizes: [60] }]
+  for _ in 0..2 { Tree.measure.answer_next(:measured(Tree.sample())) }
+  for kib in [50, 150] { read_main_as(kib) }
+  _ = run(usual)
+  expect Tree.signals == [(3, :terminate)]
 }
 
 test "a victim that ignores SIGTERM is killed" {
@@ -85,10 +98,7 @@ test "a helper that can't be stopped doesn't hold up the rest" {
 
 test "a main process that ends just before its signal wasn't stopped" {
   Tree.actors = [main_using([50])]
-  for _ in 0..2 {
-    Tree.measure.answer_next(:measured(Sample { members: [process(2, :main, 150)] }))
-  }
-
+  for _ in 0..2 { read_main_as(150) }
   Tree.signal.answer_next(:gone)
   expect not run(usual).was_main_stopped()
 }
@@ -124,6 +134,16 @@ test "helpers that are waited for stay under the ceiling" {
 
   expect run(waiting).stops.size == 1
   expect Tree.signals == [(4, :terminate)] and Tree.elapsed >= 30s
+}
+
+test "stray readings that aren't in a row stop no helper that is waited for" {
+  Tree.actors = [Actor { pid: 3, sizes: [10], lifetime: 30s }]
+  for kib in [10, 150, 10, 150] {
+    Tree.measure.answer_next(:measured(Sample { members: [process(3, :expendable(0), kib)] }))
+  }
+
+  _ = run(waiting)
+  expect Tree.signals.is_empty()
 }
 
 test "failed samples don't end the wait" {
