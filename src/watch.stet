@@ -92,13 +92,18 @@ fn Watch.propose_stop(edit self, limits: Limits) -> Stop? {
   Stop { verdict, total_kib: sample.total_kib() }
 }
 
-// Kept helpers that pass the ceiling by themselves end the wait, as they'd have ended the main
-// process.
 fn Watch.is_waiting_for_helpers(edit self) -> Bool {
   if not @config.waits_for_helpers or Tree.was_asked_to_end() or @history.was_main_stopped() {
     return false
   }
 
+  // The end of the wait stops every helper, so like any stop it takes a second look.
+  @has_helpers_to_wait_for() or @has_helpers_to_wait_for()
+}
+
+// Kept helpers that pass the ceiling by themselves end the wait, as they'd have ended the main
+// process.
+fn Watch.has_helpers_to_wait_for(edit self) -> Bool {
   failures_before = @history.failed_sample_count
   leftovers = @find_leftovers()
   if @history.failed_sample_count > failures_before { return true }  // They may still be there.

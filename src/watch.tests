@@ -146,6 +146,13 @@ test "stray readings that aren't in a row stop no helper that is waited for" {
   expect Tree.signals.is_empty()
 }
 
+test "one stray reading of a kept helper doesn't end the wait" {
+  Tree.actors = [Actor { pid: 3, sizes: [10], role: :kept, lifetime: 30s }]
+  Tree.measure.answer_next(:measured(Sample { members: [process(3, :kept, 150)] }))
+  _ = run(waiting)
+  expect Tree.signals.is_empty()
+}
+
 test "failed samples don't end the wait" {
   Tree.actors = [Actor { pid: 3, sizes: [10], lifetime: 30s }]
   for _ in 0..2 { Tree.measure.answer_next(:failed("too many open files")) }
