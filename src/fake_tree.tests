@@ -10,6 +10,7 @@ pub table Temper | after_term: Duration | after_kill: Duration {
   obedient       | 0s                   | 0s
   slow           | 1s                   | 0s
   deaf           | 1h                   | 100ms
+  lingering      | 1h                   | 9.9s
   stuck          | 1h                   | 1h
   privileged     | 1h                   | 1h
 }
@@ -28,6 +29,7 @@ pub data FakeTree {
   asked_to_end_at: Duration = forever,
   elapsed: Duration = 0s,
   signals: List<(Int, Force)> = [],
+  signal_times: List<Duration> = [],
   warned: List<Int> = [],
   announcements: List<Text> = [],
 }
@@ -63,6 +65,7 @@ pub FakeTree is Tree {
     delay = if force is :kill { actor.temper.after_kill } else { actor.temper.after_term }
     actor.lifetime = min(actor.lifetime, @elapsed + delay)
     @signals.push((id.pid, force))
+    @signal_times.push(@elapsed)
     :sent
   }
 

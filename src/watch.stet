@@ -47,14 +47,26 @@ pub fn run(config: Config) -> History {
 }
 
 fn Watch.enforce(edit self, limits: Limits) {
+  proved require @unstoppable.is_empty()
+
   // Each stop is called for by a sample that was taken after every earlier stop was over.
   claim before Watch.stop(_, _) {
     after Watch.stop(_, _) returned _ { Tree.measure returned :measured(_) }
   }
 
+  // A process is passed over as unstoppable only once a stop has given up on it.
+  claim before Watch.stop(watch, _) {
+    every id in watch.unstoppable { was_given_up_on(id) }
+  }
+
+  claim never uses Watch.give_up_on except [Watch.stop]
   claim never uses Tree.signal except [Watch.check]
 
-  while not Tree.has_main_ended() or @is_waiting_for_helpers() { @check(limits) }
+  while not Tree.has_main_ended() or @is_waiting_for_helpers() {
+    invariant every id in @unstoppable { was_given_up_on(id) }
+
+    @check(limits)
+  }
 }
 
 // Stops one process if the tree is over a limit, and otherwise lets it run for an interval.
@@ -115,6 +127,11 @@ fn Watch.has_helpers_to_wait_for(edit self) -> Bool {
 fn Watch.stop(edit self, stop: Stop) {
   claim before Tree.signal(id, _) { id == stop.verdict.victim.id }
 
+  // It gives up only on a process that can't be signaled, or that outlives SIGKILL.
+  claim before Watch.give_up_on(_, target, _) {
+    Tree.signal(target.id) returned :refused(_) or has_outlived_sigkill(target.id)
+  }
+
   victim = stop.verdict.victim
   if @send_to_each([victim], :terminate).is_empty() {
     _ = Tree.pause(stopping_interval)  // Every round has to let exits and signals be noticed.
@@ -129,8 +146,7 @@ fn Watch.stop(edit self, stop: Stop) {
 // Stops the helpers that have outlived the main process, since they'd run on with no ceiling.
 fn Watch.stop_leftovers(edit self) {
   // Some are about to finish, as a `tee` is that's writing the last of the output.
-  hard = @config.limits.hard
-  _ = @wait_for(@find_leftovers().members, @config.grace, sample => sample.total_kib() > hard)
+  _ = @wait_for(@find_leftovers().members, @config.grace, max_kib: @config.limits.hard)
 
   leftovers = @find_leftovers()
   asked = @send_to_each(leftovers.members, :terminate)
@@ -164,44 +180,45 @@ fn Watch.find_leftovers(edit self) -> Sample {
 fn Watch.kill_after_grace(edit self, targets: [Member], total_kib: Int) {
   claim before Tree.signal(id, _) { targets.any(target => target.id == id) }
 
-  limits = @config.limits
-  survivors = @wait_for(targets, @config.grace, sample => ends_grace(sample, limits, total_kib))
+  // A grace period mustn't be the time in which the machine freezes. So it ends early if the tree
+  // grows by another tenth of the ceiling.
+  hard = @config.limits.hard
+  survivors = @wait_for(targets, @config.grace, max_kib: max(total_kib, hard) + hard / 10)
   @kill(survivors)
 }
 
 fn Watch.kill(edit self, targets: [Member]) {
   claim before Tree.signal(id, _) { targets.any(target => target.id == id) }
+  claim before Watch.give_up_on(_, target, _) {
+    Tree.signal(target.id) returned :refused(_) or has_outlived_sigkill(target.id)
+  }
+
+  claim every id in @unstoppable { (old @unstoppable).has(id) or was_given_up_on(id) }
 
   killed = @send_to_each(targets, :kill)
-  for stuck in @wait_for(killed, kill_timeout, _ => false) {
-    @give_up_on(stuck, "it outlived SIGKILL")
-  }
-}
-
-// A grace period mustn't be the time in which the machine freezes. So it ends early if the tree
-// grows by another tenth of the ceiling.
-fn ends_grace(sample: Sample, limits: Limits, total_at_stop: Int) -> Bool {
-  sample.total_kib() > max(total_at_stop, limits.hard) + limits.hard / 10
+  for stuck in @wait_for(killed, kill_timeout) { @give_up_on(stuck, "it outlived SIGKILL") }
 }
 
 // Keeps sampling until the targets have ended, and returns those that still haven't when time runs
-// out or `is_urgent` is true.
+// out or the tree uses more than `max_kib`.
 fn Watch.wait_for(
   edit self,
   targets: [Member],
   timeout: Duration,
-  is_urgent: fn(Sample) -> Bool,
+  max_kib: Int? = none,
 ) -> List<Member> {
-  claim every survivor in result { targets.has(survivor) }
+  claim every survivor in result { targets.has(survivor) and is_in_every_sample(survivor.id) }
+  claim if max_kib is none { result.is_empty() or has_clock_advanced_by(timeout) }
+  claim @unstoppable == old @unstoppable
 
-  deadline = Clock.monotonic() + timeout
+  started = Clock.monotonic()
   var survivors = copy targets
-  while not survivors.is_empty() and Clock.monotonic() < deadline {
+  while not survivors.is_empty() and Clock.monotonic() - started < timeout {
     _ = Tree.pause(min(@config.interval, stopping_interval))
     sample = @measure() else continue
     running = Set.of(sample.members.map(member => member.id))
     survivors.retain(survivor => running.has(survivor.id))
-    if is_urgent(sample) { break }
+    if max_kib is some(limit) and sample.total_kib() > limit { break }
   }
 
   survivors
@@ -210,7 +227,11 @@ fn Watch.wait_for(
 // Returns the targets that the signal reached.
 fn Watch.send_to_each(edit self, targets: [Member], force: Force) -> List<Member> {
   claim before Tree.signal(id, _) { targets.any(target => target.id == id) }
-  claim every target in result { targets.has(target) }
+  claim every target in result {
+    targets.has(target) and Tree.signal(target.id, force) returned :sent
+  }
+
+  claim every id in @unstoppable { (old @unstoppable).has(id) or was_given_up_on(id) }
 
   var reached = List<Member>()
   for target in targets {
@@ -258,4 +279,28 @@ fn Watch.warn(self, sample: Sample) {
     "{report.size(sample.total_kib())} is over the soft ceiling of {report.size(@config.soft)}: "
       + "sent SIG{signal.name.upper_ascii()} to {warned} of {everyone}"
   )
+}
+
+spec fn was_given_up_on(id: ProcessId) -> Bool {
+  any Watch.give_up_on(_, target, _) returned _ { target.id == id }
+}
+
+// The process was sent SIGKILL. Since then 10 s have passed, and it has been in every sample.
+spec fn has_outlived_sigkill(id: ProcessId) -> Bool {
+  Tree.signal(id, :kill) returned :sent
+    and after Tree.signal(_, force) returned :sent {
+      force is :terminate or (has_clock_advanced_by(10s) and is_in_every_sample(id))
+    }
+}
+
+spec fn has_clock_advanced_by(duration: Duration) -> Bool {
+  any Clock.monotonic() returned early {
+    any Clock.monotonic() returned late { late - early >= duration }
+  }
+}
+
+spec fn is_in_every_sample(id: ProcessId) -> Bool {
+  every Tree.measure() returned answer {
+    if answer is :measured(sample) { sample.members.any(member => member.id == id) }
+  }
 }

@@ -96,6 +96,14 @@ test "a helper that can't be stopped doesn't hold up the rest" {
   expect Tree.announcements.count(line => line.starts_with("can't stop p3")) == 1
 }
 
+test "the main process is spared until a helper has had its grace period and 10 s more" {
+  sim.set_max_delay(0ms)
+  temper: Temper = each(:lingering, :stuck)
+  Tree.actors = [main_using([10]), Actor { pid: 3, sizes: [200], temper }]
+  expect run(usual).was_main_stopped() == (temper is :stuck)
+  expect Tree.signal_times == if temper is :stuck { [0s, 2s, 12s] } else { [0s, 2s] }
+}
+
 test "a main process that ends just before its signal wasn't stopped" {
   Tree.actors = [main_using([50])]
   for _ in 0..2 { read_main_as(150) }
