@@ -49,7 +49,7 @@ pub fn run(config: Config) -> History {
 fn Watch.enforce(edit self, limits: Limits) {
   proved require @unstoppable.is_empty()
 
-  // Each stop is called for by a sample that was taken after every earlier stop was over.
+  // Each stop has a sample that was taken after every earlier stop was over.
   claim before Watch.stop(_, _) {
     after Watch.stop(_, _) returned _ { Tree.measure returned :measured(_) }
   }
@@ -123,9 +123,11 @@ fn Watch.has_helpers_to_wait_for(edit self) -> Bool {
   not leftovers.members.is_empty() and kept.total_kib() <= @config.limits.hard
 }
 
-// Returns once the victim has ended and its memory is free, or it has proved unstoppable.
 fn Watch.stop(edit self, stop: Stop) {
   claim before Tree.signal(id, _) { id == stop.verdict.victim.id }
+
+  // It returns only once the victim has ended and its memory is free, or has been given up on.
+  claim has_ended(stop.verdict.victim.id) or was_given_up_on(stop.verdict.victim.id)
 
   // It gives up only on a process that can't be signaled, or that outlives SIGKILL.
   claim before Watch.give_up_on(_, target, _) {
@@ -180,6 +182,8 @@ fn Watch.find_leftovers(edit self) -> Sample {
 fn Watch.kill_after_grace(edit self, targets: [Member], total_kib: Int) {
   claim before Tree.signal(id, _) { targets.any(target => target.id == id) }
 
+  claim every target in targets { has_ended(target.id) or was_given_up_on(target.id) }
+
   // A grace period mustn't be the time in which the machine freezes. So it ends early if the tree
   // grows by another tenth of the ceiling.
   hard = @config.limits.hard
@@ -194,9 +198,18 @@ fn Watch.kill(edit self, targets: [Member]) {
   }
 
   claim every id in @unstoppable { (old @unstoppable).has(id) or was_given_up_on(id) }
+  claim every target in targets { has_ended(target.id) or was_given_up_on(target.id) }
 
   killed = @send_to_each(targets, :kill)
-  for stuck in @wait_for(killed, kill_timeout) { @give_up_on(stuck, "it outlived SIGKILL") }
+  survivors = @wait_for(killed, kill_timeout)
+  for at, stuck in survivors {
+    invariant every earlier in survivors[..at] { was_given_up_on(earlier.id) }
+
+    @give_up_on(stuck, "it outlived SIGKILL")
+  }
+
+  prove every stuck in survivors { was_given_up_on(stuck.id) }
+  prove every target in killed { has_ended(target.id) or was_given_up_on(target.id) }
 }
 
 // Keeps sampling until the targets have ended, and returns those that still haven't when time runs
@@ -208,6 +221,7 @@ fn Watch.wait_for(
   max_kib: Int? = none,
 ) -> List<Member> {
   claim every survivor in result { targets.has(survivor) and is_in_every_sample(survivor.id) }
+  claim every target in targets { result.has(target) or has_ended(target.id) }
   claim if max_kib is none { result.is_empty() or has_clock_advanced_by(timeout) }
   claim @unstoppable == old @unstoppable
 
@@ -232,6 +246,9 @@ fn Watch.send_to_each(edit self, targets: [Member], force: Force) -> List<Member
   }
 
   claim every id in @unstoppable { (old @unstoppable).has(id) or was_given_up_on(id) }
+  claim every target in targets {
+    result.has(target) or has_ended(target.id) or was_given_up_on(target.id)
+  }
 
   var reached = List<Member>()
   for target in targets {
@@ -279,6 +296,10 @@ fn Watch.warn(self, sample: Sample) {
     "{report.size(sample.total_kib())} is over the soft ceiling of {report.size(@config.soft)}: "
       + "sent SIG{signal.name.upper_ascii()} to {warned} of {everyone}"
   )
+}
+
+spec fn has_ended(id: ProcessId) -> Bool {
+  Tree.signal(id) returned :gone or not is_in_every_sample(id)
 }
 
 spec fn was_given_up_on(id: ProcessId) -> Bool {
