@@ -27,6 +27,7 @@ pub data FakeTree {
   actors: List<Actor>,
   shared_kib: Kib = 0,  // divided among the processes that are running
   asked_to_end_at: Duration = forever,
+  started: MonotonicTime? = none,  // at the first pause
   elapsed: Duration = 0s,
   signals: List<(Int, Force)> = [],
   signal_times: List<Duration> = [],
@@ -48,8 +49,10 @@ pub FakeTree is Tree {
   fn measure(self) -> Tree.measure { :measured(@sample()) }
 
   fn pause(edit self, duration: Duration) -> Tree.pause {
+    started = @started else Clock.monotonic()
+    @started = started
     _ = tasks.sleep(duration)
-    @elapsed += duration
+    @elapsed = Clock.monotonic() - started
     :done
   }
 

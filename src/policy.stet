@@ -21,12 +21,7 @@ pub fn choose_victim(sample: Sample, limits: Limits, unstoppable: [ProcessId]) -
   claim if result is some(verdict) { verdict.victim.role is not :kept }
 
   // No excess is let pass while there's a process that may be stopped for it.
-  claim if result is none {
-    every member in sample.members {
-      unstoppable.has(member.id) or member.role is :kept or not is_over_ceiling(sample, limits)
-    }
-  }
-
+  claim (result is not none) == calls_for_a_stop(sample, limits, unstoppable)
   claim every member in sample.members {
     if member.role is :main and not unstoppable.has(member.id) and limits.main is some(limit) {
       member.kib <= limit or (result is some(verdict) and verdict.reason is :over_own_limit)
@@ -66,9 +61,15 @@ spec fn is_over_ceiling(sample: Sample, limits: Limits) -> Bool {
   sample.members.sum(member => member.kib) > limits.hard
 }
 
-pub spec fn is_over_a_limit(sample: Sample, limits: Limits) -> Bool {
-  is_over_ceiling(sample, limits) or any member in sample.members {
-    member.role is :main and limits.main is some(limit) and member.kib > limit
+// A limit is passed, and there's a process that may be stopped for it.
+pub spec fn calls_for_a_stop(sample: Sample, limits: Limits, unstoppable: [ProcessId]) -> Bool {
+  any member in sample.members {
+    not unstoppable.has(member.id) and match member.role {
+      :kept => false
+      :expendable(_) => is_over_ceiling(sample, limits)
+      :main =>
+        is_over_ceiling(sample, limits) or (limits.main is some(limit) and member.kib > limit)
+    }
   }
 }
 

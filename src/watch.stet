@@ -31,6 +31,8 @@ type Watch {
 
 // Watches the tree until its run is over.
 pub fn run(config: Config) -> History {
+  // The user's limits are enforced until the main process has ended.
+  claim Watch.enforce(limits: config.limits) called and Watch.enforce.calls.size == 1
   claim before Watch.stop_leftovers(_) { last Tree.has_main_ended returned true }
   claim never uses Tree.signal except [Watch.enforce, Watch.stop_leftovers]
 
@@ -48,6 +50,18 @@ pub fn run(config: Config) -> History {
 
 fn Watch.enforce(edit self, limits: Limits) {
   proved require @unstoppable.is_empty()
+
+  // The tree is checked again and again for as long as the main process runs.
+  claim Tree.has_main_ended returned true
+  claim before Tree.has_main_ended() {
+    after Tree.has_main_ended() returned false { Watch.check(limits: limits) called }
+  }
+
+  // It's never left to run for longer than an interval without an attempt to measure it.
+  claim before Tree.pause(duration) {
+    duration <= max((old @config).interval, 20ms)
+      and after Tree.pause(_) returned _ { Tree.measure called }
+  }
 
   // Each stop has a sample that was taken after every earlier stop was over.
   claim before Watch.stop(_, _) {
@@ -77,15 +91,23 @@ fn Watch.check(edit self, limits: Limits) {
       and policy.is_justified(stop.verdict, sample, limits, watch.unstoppable)
   }
 
-  // It takes two samples in a row that are over a limit, and they pay for only one stop.
-  claim before Watch.stop(_, _) {
+  // It takes two samples in a row that call for a stop, and they count toward only one.
+  claim before Watch.stop(watch, _) {
     Tree.measure.calls.size == 2
       and every Tree.measure() returned answer {
-        answer is :measured(sample) and policy.is_over_a_limit(sample, limits)
+        answer is :measured(sample) and policy.calls_for_a_stop(sample, limits, watch.unstoppable)
       }
   }
 
   claim Watch.stop.calls.size <= 1
+
+  // Only a sample that fails, or that calls for no stop, lets the tree off.
+  claim Watch.stop called
+    or any Tree.measure() returned answer {
+      not (answer is :measured(sample)
+        and policy.calls_for_a_stop(sample, limits, old @unstoppable))
+    }
+
   claim never uses Tree.signal except [Watch.stop]
 
   // Processes are read one at a time, so a sample can count shared pages twice if one of their
@@ -125,6 +147,9 @@ fn Watch.has_helpers_to_wait_for(edit self) -> Bool {
 
 fn Watch.stop(edit self, stop: Stop) {
   claim before Tree.signal(id, _) { id == stop.verdict.victim.id }
+
+  // It doesn't just wait for the victim to end.
+  claim before Tree.pause(_) { Tree.signal(stop.verdict.victim.id, :terminate) called }
 
   // It returns only once the victim has ended and its memory is free, or has been given up on.
   claim has_ended(stop.verdict.victim.id) or was_given_up_on(stop.verdict.victim.id)

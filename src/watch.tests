@@ -57,6 +57,22 @@ test "a victim's share of common pages passes to the others, which the next samp
   expect Tree.signals == [(3, :terminate), (4, :terminate)]
 }
 
+test "an excess is acted on at the first interval that shows it" {
+  sim.set_max_delay(0ms)
+  Tree.actors = [main_using([10]), Actor { pid: 3, sizes: [90, 90, 90, 91] }]
+  _ = run(Config { ..usual, interval: 700ms })
+  expect (Tree.signals, Tree.signal_times) == ([(3, :terminate)], [3.5s])
+}
+
+test "a failed second sample only delays the stop" {
+  sim.set_max_delay(0ms)
+  Tree.actors = [main_using([10]), Actor { pid: 3, sizes: [200] }]
+  Tree.measure.answer_next(:measured(Tree.sample()))
+  Tree.measure.answer_next(each(:failed("too many open files"), :timed_out))
+  _ = run(usual)
+  expect (Tree.signals, Tree.signal_times) == ([(3, :terminate)], [usual.interval])
+}
+
 test "one stray reading stops nobody" {
   Tree.actors = [main_using([50])]
   read_main_as(150)
@@ -185,9 +201,10 @@ test "the wait ends at a signal, when the main process is stopped, or when kept 
 
 type Small = Int where 0 <= it <= 60
 type Rank = Int where 0 <= it <= 2
-type Mortal = Temper where it is :obedient | :slow | :deaf
-data Helper { kib: Small, rank: Rank?, temper: Mortal }
+data Helper { kib: Small, rank: Rank?, temper: Temper }
 type Helpers = List<Helper> where it.size <= 8
+
+fn Helper.is_mortal(self) -> Bool { @temper is not (:stuck | :privileged) }
 
 // The specification for a tree whose sizes don't change. Helper n has the pid n + 3.
 fn model_victims(main_kib: Int, helpers: [Helper]) -> List<Int> {
@@ -196,8 +213,8 @@ fn model_victims(main_kib: Int, helpers: [Helper]) -> List<Int> {
     for kib in reverse 0..61 {
       for at, helper in reverse helpers {
         if total > 100 and helper.rank == rank and helper.kib == kib {
-          victims.push(at + 3)
-          total -= kib
+          if helper.temper is not :privileged { victims.push(at + 3) }
+          if helper.is_mortal() { total -= kib }
         }
       }
     }
@@ -207,11 +224,11 @@ fn model_victims(main_kib: Int, helpers: [Helper]) -> List<Int> {
   victims
 }
 
-test "a whole run matches a simple model, and leaves nobody behind" (
+test "a whole run matches a simple model, and leaves behind only the unstoppable" (
   main_kib: Small,
   helpers: Helpers,
 ) {
-  Tree.actors = [main_using([main_kib * 2])]
+  Tree.actors = [Actor { ..main_using([main_kib * 2]), lifetime: 2m }]
   for at, helper in helpers {
     Tree.actors.push(Actor {
       pid: at + 3,
@@ -223,5 +240,7 @@ test "a whole run matches a simple model, and leaves nobody behind" (
 
   expect run(usual).stops.map(stop => stop.verdict.victim.id.pid)
     == model_victims(main_kib * 2, helpers)
-  expect Tree.sample().members.is_empty()
+  left = Tree.sample().members.map(member => member.id.pid)
+  for at, helper in helpers { expect left.has(at + 3) != helper.is_mortal() }
+  expect not left.has(2)
 }

@@ -62,6 +62,34 @@ def test_a_helper_that_ignores_sigterm_is_killed():
     run(OPTIONS + " --grace 100ms", *python(script), code=9)
 
 
+def test_a_daemon_that_has_left_its_parent_and_ignores_sigterm_is_killed():
+    # The pipe ends when the daemon does.
+    script = """
+reader, writer = os.pipe()
+if os.fork() == 0:
+    os.setsid()
+    helper("daemon", 170, on_term=signal.SIG_IGN)
+    os._exit(0)
+os.close(writer)
+os.wait()
+hold(32)
+os.read(reader, 1)
+"""
+    assert stopped(run(OPTIONS + " --grace 100ms", *python(script))[1]) == ["daemon"]
+
+
+def test_a_helper_whose_first_thread_has_exited_is_stopped():
+    script = """
+import ctypes, threading
+def work(): time.sleep(0.3); hold(210); time.sleep(60)
+if os.fork() == 0:
+    threading.Thread(target=work).start()
+    ctypes.CDLL(None).pthread_exit(0)
+sys.exit(os.wait()[1])
+"""
+    run(OPTIONS, *python(script), code=15)
+
+
 def test_a_suspended_helper_gets_to_clean_up():
     script = """
 pid = helper("asleep", 170, on_term=lambda *_: os._exit(5))
