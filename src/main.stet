@@ -61,6 +61,10 @@ fn run_watched(options: Options, signals: SignalQueue) -> (History, Ending?) {
 }
 
 fn run(options: Options) -> u8 {
+  // Both reports are on what the watch recorded.
+  claim before report.as_text(history, _) { watch.run returned history }
+  claim before json_report.encode(history, _) { watch.run returned history }
+
   (history, main_ending) =
     sockets.receive_signals(inbox.caught_signals, signals => run_watched(options, signals))
   ending = main_ending else panic("the watch lasts until the main process ends")

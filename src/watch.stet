@@ -36,6 +36,9 @@ pub fn run(config: Config) -> History {
   claim before Watch.stop_leftovers(_) { last Tree.has_main_ended returned true }
   claim never uses Tree.signal except [Watch.enforce, Watch.stop_leftovers]
 
+  // The peak is the largest of all the samples, whatever they were taken for.
+  claim is_peak_so_far(result.peak, Sample {})
+
   var watch = Watch {
     config,
     started: Clock.monotonic(),
@@ -73,11 +76,13 @@ fn Watch.enforce(edit self, limits: Limits) {
     every id in watch.unstoppable { was_given_up_on(id) }
   }
 
+  claim is_peak_so_far(@history.peak, old @history.peak)
   claim never uses Watch.give_up_on except [Watch.stop]
   claim never uses Tree.signal except [Watch.check]
 
   while not Tree.has_main_ended() or @is_waiting_for_helpers() {
     invariant every id in @unstoppable { was_given_up_on(id) }
+    invariant is_peak_so_far(@history.peak, old @history.peak)
 
     @check(limits)
   }
@@ -172,6 +177,8 @@ fn Watch.stop(edit self, stop: Stop) {
 
 // Stops the helpers that have outlived the main process, since they'd run on with no ceiling.
 fn Watch.stop_leftovers(edit self) {
+  claim is_peak_so_far(@history.peak, old @history.peak)
+
   // Some are about to finish, as a `tee` is that's writing the last of the output.
   _ = @wait_for(@find_leftovers().members, @config.grace, max_kib: @config.limits.hard)
 
@@ -185,6 +192,8 @@ fn Watch.stop_leftovers(edit self) {
 
   // Those may have started others meanwhile, which would do the same if they had the time.
   loop {
+    invariant is_peak_so_far(@history.peak, old @history.peak)
+
     latecomers = @find_leftovers().members
     if latecomers.is_empty() { return }
     @kill(latecomers)
@@ -224,6 +233,7 @@ fn Watch.kill(edit self, targets: [Member]) {
 
   claim every id in @unstoppable { (old @unstoppable).has(id) or was_given_up_on(id) }
   claim every target in targets { has_ended(target.id) or was_given_up_on(target.id) }
+  claim is_peak_so_far(@history.peak, old @history.peak)
 
   killed = @send_to_each(targets, :kill)
   survivors = @wait_for(killed, kill_timeout)
@@ -245,6 +255,7 @@ fn Watch.wait_for(
   timeout: Duration,
   max_kib: Int? = none,
 ) -> List<Member> {
+  claim is_peak_so_far(@history.peak, old @history.peak)
   claim every survivor in result { targets.has(survivor) and is_in_every_sample(survivor.id) }
   claim every target in targets { result.has(target) or has_ended(target.id) }
   claim if max_kib is none { result.is_empty() or has_clock_advanced_by(timeout) }
@@ -294,6 +305,8 @@ fn Watch.give_up_on(edit self, target: Member, why: Str) {
 
 // A sample that fails doesn't end the run, since the command would be killed along with it.
 fn Watch.measure(edit self) -> Sample? {
+  claim is_peak_so_far(@history.peak, old @history.peak)
+
   problem = match Tree.measure() {
     :measured(sample) => {
       @history.add_sample(sample, Clock.monotonic() - @started)
@@ -350,3 +363,14 @@ spec fn is_in_every_sample(id: ProcessId) -> Bool {
     if answer is :measured(sample) { sample.members.any(member => member.id == id) }
   }
 }
+
+// `peak` is the largest of `earlier` and the samples that have been taken since.
+spec fn is_peak_so_far(peak: Sample, earlier: Sample) -> Bool {
+  (peak == earlier or Tree.measure returned :measured(peak))
+    and total_of(earlier) <= total_of(peak)
+    and every Tree.measure() returned answer {
+      if answer is :measured(sample) { total_of(sample) <= total_of(peak) }
+    }
+}
+
+spec fn total_of(sample: Sample) -> Int { sample.members.sum(member => member.kib) }
