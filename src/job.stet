@@ -68,6 +68,8 @@ fn Job.collect_exits(edit self) -> Bool {
 }
 
 fn Job.forward(self, signal: SignalKind) {
+  claim before Exec.signal(_, _, is_for_group) { not is_for_group }
+
   pid = @main_pid() else return
 
   // A terminal sends these to its whole foreground group, and many programs take a second Ctrl-C as

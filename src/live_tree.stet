@@ -1,6 +1,7 @@
 // Provides the Tree port from real processes.
 import unix { ProcessControl, SignalKind }
 import ./job { Job }
+import ./lineage { Lineage }
 import ./notices { Notices }
 import ./sample { ProcessId }
 import ./sampler { Sampler }
@@ -11,6 +12,12 @@ pub data LiveTree { job: Job, sampler: Sampler, notices: Notices }
 
 pub LiveTree is Tree {
   fn measure(edit self) -> Tree.measure {
+    claim if result is :measured(sample) {
+      any Lineage.find_members(_, _) returned found {
+        sample.members.map(member => member.id) == found.map(process => process.id)
+      }
+    }
+
     sample = @sampler.measure(@job.main_pid()) catch e { return :failed("{e}") }
     :measured(sample)
   }
@@ -26,6 +33,10 @@ pub LiveTree is Tree {
   fn was_asked_to_end(self) -> Bool { @job.was_asked_to_end }
 
   fn signal(self, id: ProcessId, force: Force) -> Tree.signal {
+    claim before ProcessControl.signal_exact(pid, start_time, _) {
+      ProcessId { pid, start_time } == id
+    }
+
     kind: SignalKind = if force is :kill { :kill } else { :term }
     if ProcessControl.signal_exact(id.pid, id.start_time, kind) is :failed(cause) {
       return if cause is :missing { :gone } else { :refused("{cause}") }
@@ -40,6 +51,12 @@ pub LiveTree is Tree {
   }
 
   fn warn(edit self, id: ProcessId, signal: WarningSignal) -> Tree.warn {
+    claim before ProcessControl.signal_exact(pid, start_time, _) {
+      ProcessId { pid, start_time } == id
+    }
+
+    claim never uses ProcessControl except [warning.send]
+
     was_sent = warning.send(id, signal) catch e {
       @notices.add("can't warn pid {id.pid}: {e}")
       false

@@ -4,7 +4,7 @@ import exec { Exec }
 import io
 import sockets { SignalQueue, Signals }
 import system
-import unix { Machine, Process, SignalKind }
+import unix { Machine, Process, ProcessControl, SignalKind }
 import ./history { History }
 import ./inbox { Inbox, QueuedSignals }
 import ./job { Ending, Job }
@@ -16,6 +16,13 @@ import ./report
 import ./sampler { Sampler }
 import ./tree { Tree }
 import ./watch
+
+// The only signals are those that the watch sends and those that are passed on to the main process.
+claim never uses ProcessControl except [Tree.signal, Tree.warn]
+claim never uses ProcessControl.signal except [ProcessControl.signal_exact]
+claim never uses Tree.signal except [watch.run]
+claim never uses Tree.warn except [watch.run]
+claim never uses Exec.signal except [Job.forward]
 
 // These follow timeout(1), and leave the usual codes to the command.
 const main_stopped_code: u8 = 124

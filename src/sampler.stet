@@ -23,6 +23,12 @@ pub fn Sampler.new(own_pid: Int, page_bytes: Int, take ranking: Ranking) -> Samp
 
 // `main_pid` is none once the main process has ended.
 pub fn Sampler.measure(edit self, main_pid: Int?) -> Sample {
+  claim if succeeds {
+    any Lineage.find_members(_, _) returned found {
+      result.members.map(member => member.id) == found.map(process => process.id)
+    }
+  }
+
   var members = List<Member>()
 
   // Parents are read first. The other way round, a child that exits between the two reads would

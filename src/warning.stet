@@ -30,6 +30,10 @@ pub fn Alarm.observe(edit self, total_kib: Int) -> Bool {
 // Warns a process, unless it would die for lack of a handler. Its handlers are looked up now and
 // not taken from the sample, because it loses them when it calls exec.
 pub fn send(id: ProcessId, signal: WarningSignal) -> Bool {
+  claim before ProcessControl.signal_exact(pid, start_time, _) {
+    ProcessId { pid, start_time } == id
+  }
+
   claim before ProcessControl.signal_exact(pid, _, kind) {
     kind is :urg | :winch
       or (last procfs.stat(pid) returned some(process) and process.handles(kind))

@@ -36,6 +36,10 @@ pub fn run(config: Config) -> History {
   claim before Watch.stop_leftovers(_) { last Tree.has_main_ended returned true }
   claim never uses Tree.signal except [Watch.enforce, Watch.stop_leftovers]
 
+  // Only processes that a sample has shown are signaled.
+  claim before Tree.signal(id, _) { was_sampled(id) }
+  claim before Tree.warn(id, _) { was_sampled(id) }
+
   // The peak is the largest of all the samples, whatever they were taken for.
   claim is_peak_so_far(result.peak, Sample {})
 
@@ -60,12 +64,6 @@ fn Watch.enforce(edit self, limits: Limits) {
     after Tree.has_main_ended() returned false { Watch.check(limits: limits) called }
   }
 
-  // It's never left to run for longer than an interval without an attempt to measure it.
-  claim before Tree.pause(duration) {
-    duration <= max((old @config).interval, 20ms)
-      and after Tree.pause(_) returned _ { Tree.measure called }
-  }
-
   // Each stop has a sample that was taken after every earlier stop was over.
   claim before Watch.stop(_, _) {
     after Watch.stop(_, _) returned _ { Tree.measure returned :measured(_) }
@@ -79,6 +77,7 @@ fn Watch.enforce(edit self, limits: Limits) {
   claim is_peak_so_far(@history.peak, old @history.peak)
   claim never uses Watch.give_up_on except [Watch.stop]
   claim never uses Tree.signal except [Watch.check]
+  claim never uses Tree.pause except [Watch.check]
 
   while not Tree.has_main_ended() or @is_waiting_for_helpers() {
     invariant every id in @unstoppable { was_given_up_on(id) }
@@ -113,6 +112,15 @@ fn Watch.check(edit self, limits: Limits) {
         and policy.calls_for_a_stop(sample, limits, old @unstoppable))
     }
 
+  // The tree is never left to run for longer than an interval without an attempt to measure it.
+  claim before Tree.pause(duration) {
+    duration <= max((old @config).interval, 20ms)
+      and Tree.measure called
+      and after Tree.pause(_) returned _ { Tree.measure called }
+  }
+
+  claim every id in @unstoppable { (old @unstoppable).has(id) or was_given_up_on(id) }
+  claim @config == old @config
   claim never uses Tree.signal except [Watch.stop]
 
   // Processes are read one at a time, so a sample can count shared pages twice if one of their
@@ -264,6 +272,9 @@ fn Watch.wait_for(
   started = Clock.monotonic()
   var survivors = copy targets
   while not survivors.is_empty() and Clock.monotonic() - started < timeout {
+    invariant every survivor in survivors { targets.has(survivor) }
+    invariant every survivor in survivors { is_in_every_sample(survivor.id) }
+
     _ = Tree.pause(min(@config.interval, stopping_interval))
     sample = @measure() else continue
     running = Set.of(sample.members.map(member => member.id))
@@ -334,6 +345,10 @@ fn Watch.warn(self, sample: Sample) {
     "{report.size(sample.total_kib())} is over the soft ceiling of {report.size(@config.soft)}: "
       + "sent SIG{signal.name.upper_ascii()} to {warned} of {everyone}"
   )
+}
+
+spec fn was_sampled(id: ProcessId) -> Bool {
+  any Tree.measure() returned :measured(sample) { sample.members.any(member => member.id == id) }
 }
 
 spec fn has_ended(id: ProcessId) -> Bool {

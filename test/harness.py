@@ -44,6 +44,14 @@ def peak_of(errors):
     return total / 1024, [(name, kib / 1024) for name, kib in shares]
 
 
+def is_running(pid):
+    try:
+        with open(f"/proc/{pid}/stat") as stat:
+            return stat.read().rsplit(") ", 1)[1][0] not in "ZX"
+    except (FileNotFoundError, ProcessLookupError):
+        return False
+
+
 def wait_until(condition):
     deadline = time.monotonic() + PATIENCE
     while not condition():

@@ -1,16 +1,8 @@
 #!/usr/bin/env python3
 """What becomes of real helpers that outlive the main process."""
-from harness import finish, peak_of, python, run, run_tests, start
+from harness import finish, is_running, peak_of, python, run, run_tests, start
 
 OPTIONS = "--hard 200M --interval 10ms"
-
-
-def is_running(pid):
-    try:
-        with open(f"/proc/{pid}/stat") as stat:
-            return stat.read().rsplit(") ", 1)[1][0] not in "ZX"
-    except (FileNotFoundError, ProcessLookupError):
-        return False
 
 
 def test_a_helper_that_is_about_to_finish_may():
