@@ -15,7 +15,7 @@
 6. A process that my command didn't start is never counted or signaled.
 7. A warning is never sent to a process that would die for lack of a handler.
 
-Rule 6 has one known gap. If the shell gave treecap a child before it began, as with `2> >(tee log)`, and that child's family starts and orphans a process between two samples, Linux hands the orphan to treecap with nothing to tell it from the command's own.
+Rule 6 has one known gap. If the shell gave treecap a child before it began, as with `2> >(tee log)`, and that child's family starts and orphans a process between two samples, Linux hands the orphan to treecap with nothing to tell it from the command's own. The same goes for what `docker exec` starts, if treecap is a container's first process.
 
 ## Other rules
 - A process is charged its Pss and its SwapPss, so being swapped out doesn't make a tree look smaller.

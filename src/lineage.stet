@@ -1,30 +1,49 @@
 // Works out which of the machine's processes belong to the command's tree.
 //
-// This program adopts the tree's orphans, so the tree is all of its descendants. The exception is
-// the children that it had before it started the command, as a shell leaves it with `2> >(tee
-// log)`. They and their own descendants are outsiders.
+// This program adopts the tree's orphans, so the tree is all of its descendants, except for the
+// strangers that Linux hands it too. Those are the children that it had before it started the
+// command, as a shell leaves it with `2> >(tee log)`, and their descendants. As a container's first
+// process, it also gets the orphans of whatever enters from outside, as `docker exec` does.
 import ./procfs { Stat }
 import ./sample { ProcessId }
 
-// Members are remembered as well as outsiders, because a listing isn't atomic, and may show a
-// process under a parent that has just ended.
-pub type Lineage { own_pid: Int, members: Set<ProcessId>, outsiders: Set<ProcessId> }
+// A listing isn't atomic, so it may miss a process, or show one under a parent that has just ended.
+// That's why members are remembered, and outsiders are never forgotten.
+pub type Lineage {
+  own_pid: Int,
+  elders: Set<ProcessId>,     // all that was running before the command
+  outsiders: Set<ProcessId>,  // the families whose orphans would be handed to this program
+  members: Set<ProcessId>,
+}
 
 // `processes` has to be listed before the command starts.
 pub fn Lineage.new(own_pid: Int, processes: [Stat]) -> Lineage {
-  outsiders = families(processes, process => process.parent == own_pid)
-  Lineage { own_pid, members: Set(), outsiders }
+  Lineage {
+    own_pid,
+    elders: Set.of(processes.map(process => process.id)),
+    outsiders: families(processes, process => process.parent == own_pid),
+    members: Set(),
+  }
 }
 
 // Returns the tree's processes, oldest first.
 pub fn Lineage.find_members(edit self, processes: [Stat]) -> List<Stat> {
-  @outsiders = families(processes, process => @outsiders.has(process.id))
-  @members = families(processes, process => {
-    @members.has(process.id) or (process.parent == @own_pid and not @outsiders.has(process.id))
-  })
+  @outsiders.add_all(families(processes, process => @heads_outsiders(process)))
+  candidates = processes.filter(process => not @is_stranger(process.id))
+  @members = families(candidates, process => @members.has(process.id) or process.parent == @own_pid)
 
-  members = processes.filter(process => @members.has(process.id))
+  members = candidates.filter(process => @members.has(process.id))
   members.sorted_by(process => (process.id.start_time, process.id.pid))
+}
+
+fn Lineage.is_stranger(self, id: ProcessId) -> Bool { @elders.has(id) or @outsiders.has(id) }
+
+// Whether a process is a stranger whose orphans would be handed to this program. Inside a
+// container, a parent that's outside it shows as 0.
+fn Lineage.heads_outsiders(self, process: Stat) -> Bool {
+  @outsiders.has(process.id)
+    or (@elders.has(process.id) and process.parent == @own_pid)
+    or (@own_pid == 1 and process.parent == 0 and process.id.pid != 1)
 }
 
 // Returns the processes that `is_root` picks, and all of their descendants.

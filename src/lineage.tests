@@ -2,10 +2,13 @@ import ./helpers { id_of }
 
 const own_pid = 10
 
-// A listing that has this program, and a process for each pair of a pid and its parent.
-fn listing(pairs: [(Int, Int)]) -> List<Stat> {
-  ([(own_pid, 1)] + pairs).map(((pid, parent)) => Stat { id: id_of(pid), name: "", parent })
+// A process for each pair of a pid and its parent.
+fn stats(pairs: [(Int, Int)]) -> List<Stat> {
+  pairs.map(((pid, parent)) => Stat { id: id_of(pid), name: "", parent })
 }
+
+// A listing that also has this program, and the machine's first process.
+fn listing(pairs: [(Int, Int)]) -> List<Stat> { stats([(1, 0), (own_pid, 1)] + pairs) }
 
 fn Lineage.member_pids(edit self, processes: [Stat]) -> List<Int> {
   @find_members(processes).map(process => process.id.pid)
@@ -21,6 +24,24 @@ test "children from before the command stay outside, and so do their orphans" {
   var lineage = Lineage(own_pid, listing([(11, 10)]))
   expect lineage.member_pids(listing([(11, 10), (12, 10), (13, 11)])) == [12]
   expect lineage.member_pids(listing([(12, 10), (13, 10), (14, 13)])) == [12]
+}
+
+test "an outsider stays one after a listing that misses it" {
+  var lineage = Lineage(own_pid, listing([(11, 10)]))
+  expect lineage.member_pids(listing([(11, 10), (12, 10), (13, 11)])) == [12]
+  expect lineage.member_pids(listing([(12, 10)])) == [12]
+  expect lineage.member_pids(listing([(11, 10), (12, 10), (13, 10)])) == [12]
+}
+
+test "a process from before the command stays outside, even if its parent wasn't listed" {
+  var lineage = Lineage(own_pid, listing([(12, 11)]))
+  expect lineage.member_pids(listing([(12, 10), (13, 10), (14, 12)])) == [13]
+}
+
+test "as a container's first process, it doesn't take in the orphans of a visitor" {
+  var lineage = Lineage(1, stats([(1, 0)]))
+  expect lineage.member_pids(stats([(1, 0), (2, 1), (3, 0), (4, 3)])) == [2]
+  expect lineage.member_pids(stats([(1, 0), (2, 1), (4, 1), (5, 4)])) == [2]
 }
 
 test "a member stays one when its parent ends during the listing" {
