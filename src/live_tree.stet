@@ -37,6 +37,16 @@ pub LiveTree is Tree {
       ProcessId { pid, start_time } == id
     }
 
+    // The answer is the system's own, so a process isn't taken for gone or unstoppable in error.
+    claim match result {
+      :sent =>
+        ProcessControl.signal_exact(what: if force is :kill { :kill } else { :term }) returned :done
+      :gone => ProcessControl.signal_exact returned :failed(:missing)
+      :refused(_) => any ProcessControl.signal_exact(_, _, _) returned :failed(cause) {
+        cause is not :missing
+      }
+    }
+
     kind: SignalKind = if force is :kill { :kill } else { :term }
     if ProcessControl.signal_exact(id.pid, id.start_time, kind) is :failed(cause) {
       return if cause is :missing { :gone } else { :refused("{cause}") }

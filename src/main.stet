@@ -54,6 +54,14 @@ fn start_job(options: Options) -> Job {
 }
 
 fn run_watched(options: Options, signals: SignalQueue) -> (History, Ending?) {
+  // Strangers are listed, and orphans are being adopted, before the command starts.
+  claim before start_job(_) { Exec.adopt_orphans returned :done and Sampler.new returned _ }
+
+  // The watch has the user's limits.
+  claim before watch.run(config) {
+    config.limits.hard == options.hard.kib and config.limits.main == options.main_limit?.kib
+  }
+
   sampler = prepare_sampler(options) catch e {
     fail Failure { message: "can't watch processes here: {e}" }
   }

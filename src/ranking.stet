@@ -7,6 +7,8 @@ pub data Ranking { expend: List<Text> = [], keep: List<Text> = [] }
 
 // `name` is the one that Linux keeps for the process, and `arguments` begins with its program.
 pub fn Ranking.role_of(self, name: Str, arguments: [Text]) -> Role {
+  claim result is not :main
+
   labels = labels_of(name, arguments)
   if @keep.any(pattern => matches(pattern, labels)) { return :kept }
   :expendable(@expend.find_where(pattern => matches(pattern, labels)) else @expend.size)

@@ -29,6 +29,10 @@ pub fn Sampler.measure(edit self, main_pid: Int?) -> Sample {
     }
   }
 
+  claim if succeeds {
+    every member in result.members { (member.role is :main) == (member.id.pid == main_pid) }
+  }
+
   var members = List<Member>()
 
   // Parents are read first. The other way round, a child that exits between the two reads would

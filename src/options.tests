@@ -1,0 +1,36 @@
+import system { FakeEnv }
+
+with Env = FakeEnv.new()
+
+fn parsed(line: Str) -> Options {
+  Env.arguments = line.words().map(word => copy word)
+  cli.read<Options>("treecap")
+}
+
+test "the defaults are those in README.md" {
+  expect parsed("--hard 1000K make").config() == Config {
+    limits: Limits { hard: 1000 },
+    soft: 800,
+    warning_signal: :urg,
+    interval: 200ms,
+    grace: 2s,
+  }
+}
+
+test "each option reaches the watch" {
+  line =
+    "--hard 1.5G --soft 512M --main-limit 3K --warn-signal usr2 --interval 5ms --grace 7s --wait"
+  expect parsed("{line} make").config() == Config {
+    limits: Limits { hard: 1_572_864, main: 3 },
+    soft: 524_288,
+    warning_signal: :usr2,
+    interval: 5ms,
+    grace: 7s,
+    waits_for_helpers: true,
+  }
+}
+
+test "patterns keep their order" {
+  expect parsed("--hard 1G --expend z --keep ld --expend a make").ranking()
+    == Ranking { expend: ["z", "a"], keep: ["ld"] }
+}
