@@ -52,14 +52,14 @@ pub fn own_pid() -> Int? { io.read("/proc/self/stat").cut(' ').0.to_int() }
 
 // Returns a process's command line, which is empty once it's exiting.
 pub fn arguments(pid: Int) -> List<Text> {
-  line = read_unless_gone("/proc/{pid}/cmdline") else return []
+  line = read_from_any_thread(pid, "cmdline") else return []
   line.utf8_lossy().trim_suffix("\0").split('\0').map(argument => copy argument)
 }
 
 // Returns a process's share of the pages that it uses, in RAM or in swap, or none if it has let go
 // of its memory. Fails with :denied if this user may not inspect it.
 pub fn proportional_kib(pid: Int) -> Kib? {
-  rollup = try (read_unless_gone("/proc/{pid}/smaps_rollup") else read_any_threads_rollup(pid))
+  rollup = try read_from_any_thread(pid, "smaps_rollup")
   parse_rollup(rollup.utf8_lossy()) else fail Malformed { pid, file: "smaps_rollup" }
 }
 
@@ -69,15 +69,21 @@ pub fn page_counts(pid: Int) -> List<Int>? {
   line.words().map(word => word.to_int() else fail Malformed { pid, file: "statm" })
 }
 
-// Once a process's first thread has exited, its memory shows only under its other threads.
-fn read_any_threads_rollup(pid: Int) -> List<u8>? {
+// Once a process's first thread has exited, its memory and its command line show only under its
+// other threads.
+fn read_from_any_thread(pid: Int, file: Str) -> List<u8>? {
+  if read_unless_gone("/proc/{pid}/{file}") is some(contents) and not contents.is_empty() {
+    return contents
+  }
+
   threads = io.list_names("/proc/{pid}/task") catch e {
     if means_gone(e) { return none }
     fail e
   }
 
   for thread in threads {
-    if read_unless_gone("/proc/{pid}/task/{thread}/smaps_rollup") is some(rollup) { return rollup }
+    contents = read_unless_gone("/proc/{pid}/task/{thread}/{file}") else continue
+    if not contents.is_empty() { return contents }
   }
 
   none

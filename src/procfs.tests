@@ -34,6 +34,15 @@ test "memory is found after the first thread has exited" {
   expect proportional_kib(10) == 300
 }
 
+test "the command line is found after the first thread has exited" {
+  write_proc_file(10, "cmdline", "")
+  for thread in [10, 11] { io.make_folders("/proc/10/task/{thread}") }
+  io.save("/proc/10/task/10/cmdline", "")
+  expect arguments(10).is_empty()
+  io.save("/proc/10/task/11/cmdline", "python3\0server.py\0")
+  expect arguments(10) == ["python3", "server.py"]
+}
+
 test "a file that can't be understood or read isn't taken for a process that ended" {
   write_proc_file(10, "stat", "10 (cut short) S 1")
   write_proc_file(10, "smaps_rollup", "Rss: 4 kB")

@@ -90,6 +90,20 @@ sys.exit(os.wait()[1])
     run(OPTIONS, *python(script), code=15)
 
 
+def test_a_helper_is_still_kept_after_its_first_thread_exits():
+    script = """
+import ctypes, threading
+def work(): time.sleep(0.3); hold(210); time.sleep(60)
+if os.fork() == 0:
+    rename("precious")
+    threading.Thread(target=work).start()
+    ctypes.CDLL(None).pthread_exit(0)
+os.wait()
+"""
+    _, errors = run(OPTIONS + " --grace 0s --keep *ctypes*", *python(script), code=124)
+    assert stopped(errors) == ["boss"], errors
+
+
 def test_a_suspended_helper_gets_to_clean_up():
     script = """
 pid = helper("asleep", 170, on_term=lambda *_: os._exit(5))
