@@ -63,10 +63,16 @@ pub fn proportional_kib(pid: Int) -> Kib? {
   parse_rollup(rollup.utf8_lossy()) else fail Malformed { pid, file: "smaps_rollup" }
 }
 
-// Returns the sizes of the parts of a process's address space, in pages. Anyone may read them.
+// Returns the sizes of the parts of a process's address space, in pages. It's none if the mount
+// option hidepid hides them, or if the first thread has exited, when they all read as 0.
 pub fn page_counts(pid: Int) -> List<Int>? {
-  line = try read_unless_gone("/proc/{pid}/statm")
-  line.words().map(word => word.to_int() else fail Malformed { pid, file: "statm" })
+  found = read_unless_gone("/proc/{pid}/statm") catch io.Error { reason: :denied, .. } {
+    return none
+  }
+
+  line = try found
+  counts = line.words().map(word => word.to_int() else fail Malformed { pid, file: "statm" })
+  if counts.all(count => count == 0) { none } else { counts }
 }
 
 // Once a process's first thread has exited, its memory and its command line show only under its

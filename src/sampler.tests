@@ -55,6 +55,21 @@ test "a vforked child is charged nothing, and a forked one its share" {
   expect sampler.charges() == [100, 0, 60]
 }
 
+test "a forked child is charged if its parent's page counts are hidden" {
+  var sampler = sampler_of_make()
+  add_process(12, "make", parent: 11, pss: 60, flags: 0x40)
+  for pid in [11, 12] { write_proc_file(pid, "statm", "250 175 163 121 0 76 0") }
+  Fs.denied = ["/proc/11/statm"]
+  expect sampler.charges() == [100, 60]
+}
+
+test "a forked child is charged if its first thread has exited, and its parent's too" {
+  var sampler = sampler_of_make()
+  add_process(12, "make", parent: 11, pss: 60, flags: 0x40)
+  for pid in [11, 12] { write_proc_file(pid, "statm", "0 0 0 0 0 0 0") }
+  expect sampler.charges() == [100, 60]
+}
+
 test "a process that is exiting is still in the tree" {
   var sampler = sampler_of_make()
   io.remove("/proc/11/smaps_rollup")
