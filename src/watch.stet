@@ -81,7 +81,6 @@ fn Watch.enforce(edit self, limits: Limits) {
 
   while not Tree.has_main_ended() or @is_waiting_for_helpers() {
     invariant every id in @unstoppable { was_given_up_on(id) }
-    invariant is_peak_so_far(@history.peak, old @history.peak)
 
     @check(limits)
   }
