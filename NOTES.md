@@ -21,16 +21,17 @@ Rule 6 has one known gap. If the shell gave treecap a child before it began, as 
 - A process is charged its Pss and its SwapPss, so being swapped out doesn't make a tree look smaller.
 - A process that this user can't inspect, such as a set-id one, is charged for all of its resident pages, and the report marks it.
 - A child that's still in its parent's address space, between vfork and exec, is charged nothing.
-- A limit is passed only by going above it, and a stop needs two samples in a row that call for one. So the peak may be above the ceiling although nothing was stopped.
+- A limit is passed only by going above it, and a stop needs two samples in a row that call for one, both taken after the last stop. So the peak may be above the ceiling although nothing was stopped.
 - Of two helpers with the same rank and size, the younger goes first. `--keep` wins over `--expend`.
+- Patterns are matched again in each sample. A helper that is already exiting has no command line, so only its name can match.
 - A stop is for one process. Its children stay in the tree, and are ranked for themselves.
 - A stop sends SIGTERM and SIGCONT, and SIGKILL after the grace period. That period ends early if the tree grows by a further tenth of the hard ceiling.
 - A process that can't be signaled, or outlives SIGKILL by 10 s, is announced and no longer counts as expendable. Its memory still counts.
 - After a warning, the tree has to fall below nine tenths of the soft ceiling before it's warned again.
 - Helpers that outlive the main process, kept ones included, get one grace period to finish before they're all stopped together.
-- `--wait` gives way to that if the main process was stopped, if treecap was sent SIGTERM, SIGINT, SIGHUP or SIGQUIT, or if the kept helpers pass the hard ceiling by themselves.
+- `--wait` gives way to that if the main process was stopped, if treecap was sent SIGTERM, SIGINT, SIGHUP or SIGQUIT, or if the kept helpers pass the hard ceiling by themselves in two samples in a row.
 - Those four signals, SIGUSR1 and SIGUSR2 are passed on to the main process. SIGINT and SIGQUIT aren't while it's in a terminal's foreground, since the terminal sends them itself.
-- A sample that fails doesn't end the run. The first is announced, and the report counts them all.
+- A sample that fails doesn't end the run. The first is announced, and the report counts them all. If samples keep failing, no limit is enforced, and leftover helpers aren't found.
 - A command that ends before the first sample has a peak of 0.
 - Messages and reports show a process's name, and never its command line, which may hold secrets.
 - A report file that can't be saved makes the exit code 125, and the message gives the code that it replaces.
