@@ -39,6 +39,27 @@ os.waitpid(os.posix_spawnp("true", ["true"], {}, file_actions=[gate]), 0)
     assert 100 <= total < 120, shares
 
 
+def test_forked_workers_that_look_like_their_parent_are_charged():
+    # Each maps in every page that it can, so the three come to have the same page counts.
+    _, shares = measure("""
+import ctypes
+def populate():
+    for line in open("/proc/self/maps").readlines():
+        start, end = (int(address, 16) for address in line.split()[0].split("-"))
+        for advice in [22, 23]:  # MADV_POPULATE_READ and MADV_POPULATE_WRITE
+            ctypes.CDLL(None).madvise(ctypes.c_size_t(start), ctypes.c_size_t(end - start), advice)
+hold(10)
+populate()
+if os.fork(): os.fork()
+populate()
+time.sleep(0.5)
+hold(50)
+time.sleep(1)
+os._exit(0)
+""")
+    assert len(shares) == 3 and all(60 <= mib < 80 for _, mib in shares), shares
+
+
 def test_a_daemon_stays_in_the_tree():
     _, shares = measure("""
 if os.fork() == 0:
