@@ -9,9 +9,10 @@ pub fn stat_line(
   threads: Int = 1,
   flags: Int = 0,
   handled_signals: Int = 0,
+  resident_pages: Int = 379,
 ) -> Text {
   "{pid} ({name}) {state} {parent} 7 7 0 -1 {flags} 64 211 1 2 0 0 0 0 20 0 {threads} 0 "
-    + "{pid} 2654208 379 18446744073709551615 1 2 3 0 0 0 0 0 {handled_signals} 1 0 0 17 0\n"
+    + "{pid} 2654208 {resident_pages} 18446744073709551615 1 2 3 0 0 0 0 0 {handled_signals} 1 0 0 17 0\n"
 }
 
 pub fn rollup(pss: Int, swap_pss: Int = 0) -> Text {

@@ -1,4 +1,5 @@
 import system { FakeDisk }
+import ./fake_kernel { FakeKernel, Task, own_pid, used_kib }
 import ./fake_proc { rollup, stat_line, write_proc_file }
 
 with Fs, Disk, FileInfo, FileControl = FakeDisk.new()
@@ -85,4 +86,39 @@ test "another PID namespace's /proc is refused" {
   add_self(4000)
   add_process(10, "stranger", parent: 1, pss: 900)
   expect Sampler(10, 4096, Ranking {}) fails ForeignProc {}
+}
+
+// Sizes are few, so that many processes look alike.
+type Pages = Int where 1 <= it <= 3
+type Birth = fork(Pages) | fork_and_exec(Pages) | vfork
+type Births = List<(u8, Birth)> where it.size <= 7
+
+// The main process is 11, and each birth picks its parent from those before it.
+fn family_of(births: Births) -> List<Task> {
+  var tasks: List<Task> = [
+    Task { pid: 11, parent: own_pid, private_pages: 1, maps_common_pages: true },
+  ]
+
+  for (choice, birth) in births {
+    parent = tasks[Int(choice) % tasks.size]
+    child = Task { pid: 11 + tasks.size, parent: parent.pid, has_called_exec: false }
+    tasks.push(match birth {
+      :fork(private_pages) => Task {
+        ..child,
+        private_pages,
+        maps_common_pages: parent.maps_common_pages,
+      }
+      :fork_and_exec(private_pages) => Task { ..child, private_pages, has_called_exec: true }
+      :vfork => Task { ..child, is_vforked: true }
+    })
+  }
+
+  tasks
+}
+
+test "a sample counts each page of any family exactly once" (births: Births)
+    with Fs = FakeKernel {} {
+  var sampler = Sampler(own_pid, 4096, Ranking {})
+  Fs.tasks = family_of(births)
+  expect sampler.measure(11).total_kib() == used_kib(Fs.tasks)
 }

@@ -1,0 +1,81 @@
+// A model of Linux that answers reads of /proc from what its processes really map. This program is
+// process 10.
+import system { At, Fs }
+import ./fake_proc { rollup, stat_line }
+
+pub const own_pid = 10
+
+// The pages that processes may share. Each user's part of them is a whole number of KiB.
+const common_pages = 840
+
+pub data Task {
+  pid: Int,
+  parent: Int,
+  private_pages: Int = 0,
+  maps_common_pages: Bool = false,
+  has_called_exec: Bool = true,
+  is_vforked: Bool = false,  // It has no pages of its own, and runs in its parent's address space.
+}
+
+fn Task.resident_pages(self) -> Int {
+  @private_pages + if @maps_common_pages { common_pages } else { 0 }
+}
+
+pub type FakeKernel { pub tasks: List<Task> = [] }
+
+// What the tasks really use, with each page counted once.
+pub fn used_kib(tasks: [Task]) -> Int {
+  common = if tasks.any(task => task.maps_common_pages) { common_pages } else { 0 }
+  4 * (common + tasks.sum(task => task.private_pages))
+}
+
+fn FakeKernel.task(self, pid: Int?) -> Task? { copy @tasks.first_where(task => task.pid == pid) }
+
+fn FakeKernel.address_space_of(self, task: Task) -> Task {
+  if not task.is_vforked { return task }
+  @address_space_of(@task(task.parent) else panic("a parent waits for its vforked child"))
+}
+
+fn FakeKernel.pss_of(self, space: Task) -> Int {
+  users = @tasks.count(task => task.maps_common_pages)
+  4 * space.private_pages + if space.maps_common_pages { 4 * common_pages / users } else { 0 }
+}
+
+fn FakeKernel.contents(self, path: Str) -> Text? {
+  (folder, some(file)) = path.trim_prefix("/proc/").cut('/') else return none
+  if folder == "self" { return stat_line(own_pid, "treecap", 1) }
+  if folder == "{own_pid}" and file == "smaps_rollup" { return rollup(900) }
+  task = try @task(folder.to_int())
+  space = @address_space_of(task)
+  match file {
+    "stat" => stat_line(
+      task.pid,
+      "task",
+      task.parent,
+      flags: if task.has_called_exec { 0 } else { 0x40 },
+      resident_pages: space.resident_pages(),
+    )
+    "statm" => "9000 {space.resident_pages()} 0 121 0 76 0"
+    "smaps_rollup" => rollup(@pss_of(space))
+    "oom_score" => if task.is_vforked { "0\n" } else { "666\n" }
+    else => none
+  }
+}
+
+fn path_of(at: At) -> Text {
+  :path(path) = at else panic("no folder is opened")
+  "{path}"
+}
+
+pub FakeKernel is Fs {
+  fn read(edit self, at: At, _max_bytes: Int) -> Fs.read {
+    contents = @contents(path_of(at)) else return :failed(:missing)
+    :ok(contents.into_bytes())
+  }
+
+  fn list(self, at: At) -> Fs.list {
+    if path_of(at) == "/proc" { :ok(@tasks.map(task => "{task.pid}")) } else { :failed(:missing) }
+  }
+
+  forward begin, write, list_with_stat, stat_path, prefetch, mkdir, mkdir_above, rename, remove
+}
