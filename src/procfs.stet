@@ -75,6 +75,16 @@ pub fn page_counts(pid: Int) -> List<Int>? {
   if counts.all(count => count == 0) { none } else { counts }
 }
 
+// Whether the OOM killer would gain nothing from a process. That's so for one between vfork and
+// exec, for one that it's told to spare, and before Linux 5.9 for any with under 0.1% of the RAM.
+pub fn has_no_oom_score(pid: Int) -> Bool {
+  found = read_unless_gone("/proc/{pid}/oom_score") catch io.Error { reason: :denied, .. } {
+    return false
+  }
+
+  found is some(score) and score.trim() == "0"
+}
+
 // Once a process's first thread has exited, its memory and its command line show only under its
 // other threads.
 fn read_from_any_thread(pid: Int, file: Str) -> List<u8>? {

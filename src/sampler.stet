@@ -73,11 +73,11 @@ fn Sampler.charge_for(self, process: Stat) -> Charge {
 }
 
 // Between vfork (or posix_spawn) and exec, a child runs in its parent's address space, and /proc
-// reports the whole of it for both. It's recognized by having its parent's page counts, which are
-// read before and after, as other threads may be changing them. A forked child's counts differ from
-// the start, because fork doesn't map the pages of files.
+// reports the whole of it for both. It's recognized by having no OOM score, and its parent's page
+// counts, which are read before and after, as other threads may be changing them. Neither is enough
+// alone: forked workers that run the same code have the same counts.
 fn borrows_parents_memory(process: Stat) -> Bool {
-  if process.has_called_exec { return false }
+  if process.has_called_exec or not procfs.has_no_oom_score(process.id.pid) { return false }
   before = procfs.page_counts(process.parent) else return false
   own = procfs.page_counts(process.id.pid) else return false
   after = procfs.page_counts(process.parent) else return false

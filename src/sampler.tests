@@ -7,6 +7,7 @@ with Fs, Disk, FileInfo, FileControl = FakeDisk.new()
 fn add_process(pid: Int, name: Str, parent: Int, pss: Int, flags: Int = 0) {
   write_proc_file(pid, "stat", stat_line(pid, name, parent, flags: flags))
   write_proc_file(pid, "smaps_rollup", rollup(pss))
+  write_proc_file(pid, "oom_score", "0\n")  // So only page counts can tell a fork from a vfork.
 }
 
 fn add_self(pid: Int) {
