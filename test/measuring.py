@@ -27,6 +27,26 @@ end(pids)
     assert all(30 <= mib < 35 for _, mib in shares[1:]), shares
 
 
+def test_pages_are_not_counted_again_when_their_users_exit_during_a_sample():
+    script = """
+hold(400)
+for _ in range(8):
+    reader, writer = os.pipe()
+    for turn in range(20):
+        if os.fork() == 0:
+            os.close(writer)
+            os.read(reader, 1)
+            time.sleep(turn * 0.004)
+            os._exit(0)
+    time.sleep(0.1)
+    os.close(writer)
+    for _ in range(20): os.wait()
+time.sleep(0.5)
+"""
+    _, errors = run("--hard 450M --interval 10ms", *python(script))
+    assert 400 <= peak_of(errors)[0] < 450 and "stopp" not in errors, errors
+
+
 def test_a_vforked_child_does_not_double_its_parent():
     # Opening a named pipe keeps the child between vfork and exec for a second.
     total, shares = measure("""
