@@ -21,7 +21,13 @@ fn Task.resident_pages(self) -> Int {
   @private_pages + if @maps_common_pages { common_pages } else { 0 }
 }
 
-pub type FakeKernel { pub tasks: List<Task> = [] }
+// The ways in which a task lets go of pages.
+pub type Release = exit | exec | unmap
+
+// It happens just before the read that has this number.
+pub data Event { read: Int, pid: Int, release: Release }
+
+pub data FakeKernel { tasks: List<Task> = [], events: List<Event> = [], read_count: Int = 0 }
 
 // What the tasks really use, with each page counted once.
 pub fn used_kib(tasks: [Task]) -> Int {
@@ -39,6 +45,22 @@ fn FakeKernel.address_space_of(self, task: Task) -> Task {
 fn FakeKernel.pss_of(self, space: Task) -> Int {
   users = @tasks.count(task => task.maps_common_pages)
   4 * space.private_pages + if space.maps_common_pages { 4 * common_pages / users } else { 0 }
+}
+
+fn FakeKernel.apply(edit self, event: Event) {
+  // A task is suspended while it has a vforked child.
+  if @tasks.any(child => child.is_vforked and child.parent == event.pid) { return }
+  edit task = @tasks.first_where(task => task.pid == event.pid) else return
+  match event.release {
+    :exec => task = Task { pid: task.pid, parent: task.parent }
+    :unmap => task.maps_common_pages = false
+    :exit => {
+      @tasks.retain(other => other.pid != event.pid)
+      for edit child in @tasks {
+        if child.parent == event.pid { child.parent = own_pid }
+      }
+    }
+  }
 }
 
 fn FakeKernel.contents(self, path: Str) -> Text? {
@@ -69,6 +91,8 @@ fn path_of(at: At) -> Text {
 
 pub FakeKernel is Fs {
   fn read(edit self, at: At, _max_bytes: Int) -> Fs.read {
+    for event in @events.filter(event => event.read == @read_count) { @apply(event) }
+    @read_count += 1
     contents = @contents(path_of(at)) else return :failed(:missing)
     :ok(contents.into_bytes())
   }

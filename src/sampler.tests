@@ -1,5 +1,5 @@
 import system { FakeDisk }
-import ./fake_kernel { FakeKernel, Task, own_pid, used_kib }
+import ./fake_kernel { Event, FakeKernel, Release, Task, own_pid, used_kib }
 import ./fake_proc { rollup, stat_line, write_proc_file }
 
 with Fs, Disk, FileInfo, FileControl = FakeDisk.new()
@@ -122,4 +122,26 @@ test "a sample counts each page of any family exactly once" (births: Births)
   var sampler = Sampler(own_pid, 4096, Ranking {})
   Fs.tasks = family_of(births)
   expect sampler.measure(11).total_kib() == used_kib(Fs.tasks)
+}
+
+type ReadCount = Int where 0 <= it < 40
+type Releases = List<(ReadCount, u8, Release)> where it.size <= 8
+
+test "pages that are let go during a sample are never counted twice, and hide no private ones" (
+  births: Births,
+  releases: Releases,
+) with Fs = FakeKernel {} {
+  var sampler = Sampler(own_pid, 4096, Ranking {})
+  family = family_of(births)
+  Fs.tasks = family
+
+  // They come after the listing, which takes a read for each task.
+  Fs.events = releases.map(((read, choice, release)) => Event {
+    read: Fs.read_count + family.size + read,
+    pid: family[Int(choice) % family.size].pid,
+    release,
+  })
+
+  total = sampler.measure(11).total_kib()
+  expect 4 * Fs.tasks.sum(task => task.private_pages) <= total <= used_kib(family)
 }
