@@ -33,13 +33,17 @@ pub fn processes() -> List<Stat> {
   var running = List<Stat>()
   for name in io.list_names("/proc") {
     pid = name.to_int() else continue
-
-    // The mount option hidepid=1 lists other users' processes, but denies their files.
-    found = stat(pid) catch io.Error { reason: :denied, .. } { continue }
-    if found is some(process) and not process.has_ended { running.push(process) }
+    if running_process(pid) is some(process) { running.push(process) }
   }
 
   running
+}
+
+// Returns none if the process has ended, or if this user can't see it.
+pub fn running_process(pid: Int) -> Stat? {
+  // The mount option hidepid=1 lists other users' processes, but denies their files.
+  found = stat(pid) catch io.Error { reason: :denied, .. } { return none }
+  if found is some(process) and not process.has_ended { process } else { none }
 }
 
 pub fn stat(pid: Int) -> Stat? {

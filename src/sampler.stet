@@ -33,12 +33,12 @@ pub fn Sampler.measure(edit self, main_pid: Int?) -> Sample {
     every member in result.members { (member.role is :main) == (member.id.pid == main_pid) }
   }
 
-  var members = List<Member>()
+  processes = @lineage.find_members(procfs.processes())
+  readings = processes.map(process => @charge_for(process))
 
-  // Parents are read first. The other way round, a child that exits between the two reads would
-  // have its share of their pages counted, and then its parent would have all of them counted.
-  for process in @lineage.find_members(procfs.processes()) {
-    charge = @charge_for(process)
+  var members = List<Member>()
+  for at, process in processes {
+    charge = @confirm(process, readings[at])
     role: Role = if process.id.pid == main_pid {
       :main
     } else {
@@ -70,6 +70,19 @@ fn Sampler.charge_for(self, process: Stat) -> Charge {
   // A process that is exiting has no address space, but stays in the tree until its pages are
   // freed.
   Charge { kib: measured else 0 }
+}
+
+// Processes are read one at a time, so one that lets go of shared pages after it was read leaves
+// them to be counted again for the others. Once all have been read, each that has shrunk since the
+// listing is therefore charged for no more than it still has.
+fn Sampler.confirm(self, listed: Stat, reading: Charge) -> Charge {
+  current = procfs.running_process(listed.id.pid) else return Charge { kib: 0 }
+  if current.id != listed.id { return Charge { kib: 0 } }
+
+  // A count of 0 says nothing, since it's also what shows once the first thread has exited.
+  if 0 < listed.resident_pages <= current.resident_pages { return reading }
+  second = @charge_for(current)
+  if second.kib < reading.kib { second } else { reading }
 }
 
 // Between vfork (or posix_spawn) and exec, a child runs in its parent's address space, and /proc

@@ -122,8 +122,8 @@ fn Watch.check(edit self, limits: Limits) {
   claim @config == old @config
   claim never uses Tree.signal except [Watch.stop]
 
-  // Processes are read one at a time, so a sample can count shared pages twice if one of their
-  // users exits partway through. An excess has to show in a second sample, taken at once.
+  // Processes are read one at a time, so a sample can add up sizes that were never held together.
+  // An excess has to show in a second sample, taken at once.
   if @propose_stop(limits) is not none and @propose_stop(limits) is some(stop) {
     @stop(stop)
   } else {
