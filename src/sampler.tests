@@ -41,6 +41,15 @@ test "a helper's role comes from the ranking, and the main process's never does"
   expect sampler.measure(11).members.map(member => member.role) == [:main, :kept]
 }
 
+test "a kept helper is still kept while it calls exec, when it has no command line" {
+  var sampler = sampler_of_make()
+  add_process(12, "cc1", parent: 11, pss: 200)
+  for line in ["cc1\0precious.c\0", ""] {
+    write_proc_file(12, "cmdline", line)
+    expect sampler.measure(11).members[1].role is :kept
+  }
+}
+
 test "a process that can't be inspected is charged for all of its resident pages" {
   var sampler = sampler_of_make()
   Fs.denied = ["/proc/11/smaps_rollup"]
