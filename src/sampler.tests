@@ -19,7 +19,7 @@ fn add_self(pid: Int) {
 fn sampler_of_make() -> Sampler {
   add_self(10)
   add_process(10, "treecap", parent: 1, pss: 900)
-  sampler = Sampler(10, 4096, Ranking { keep: ["cc1 precious.c"] })
+  sampler = Sampler(10, 4096, Ranking { expend: ["cc1 junk.c"], keep: ["cc1 precious.c"] })
   add_process(11, "make", parent: 10, pss: 100)
   sampler
 }
@@ -31,7 +31,7 @@ test "a sample has the tree's processes and no others" {
   add_process(12, "cc1", parent: 11, pss: 200)
   add_process(13, "browser", parent: 1, pss: 5000)
   expect sampler.charges() == [100, 200]
-  expect sampler.measure(11).members.map(member => member.role) == [:main, :expendable(0)]
+  expect sampler.measure(11).members.map(member => member.role) == [:main, :expendable(1)]
 }
 
 test "a helper's role comes from the ranking, and the main process's never does" {
@@ -47,6 +47,31 @@ test "a kept helper is still kept while it calls exec, when it has no command li
   for line in ["cc1\0precious.c\0", ""] {
     write_proc_file(12, "cmdline", line)
     expect sampler.measure(11).members[1].role is :kept
+  }
+}
+
+table Source | role: Role {
+  precious   | :kept
+  junk       | :expendable(0)
+  other      | :expendable(1)
+}
+
+// A sighting is one sample, in which a helper's command line names a source, or is missing.
+type Sightings = List<Source?> where it.size <= 8
+
+test "a helper's role is the one for the latest command line that it has shown" (
+  sightings: Sightings,
+) {
+  var sampler = sampler_of_make(), expected = Source.other.role
+  add_process(12, "cc1", parent: 11, pss: 200)
+  for sighting in sightings {
+    write_proc_file(12, "cmdline", "")
+    if sighting is some(source) {
+      write_proc_file(12, "cmdline", "cc1\0{source.name}.c\0")
+      expected = source.role
+    }
+
+    expect sampler.measure(11).members[1].role == expected
   }
 }
 
