@@ -23,7 +23,7 @@ Rule 6 has one known gap. If the shell gave treecap a child before it began, as 
 - A child that's still in its parent's address space, between vfork and exec, is charged nothing. A forked child can be mistaken for one only if it has its parent's exact page counts and an OOM score of 0, as with an `oom_score_adj` of -1000, or with under 0.1% of the RAM before Linux 5.9.
 - A limit is passed only by going above it, and a stop needs two samples in a row that call for one, both taken after the last stop. So the peak may be above the ceiling although nothing was stopped.
 - Of two helpers with the same rank and size, the younger goes first. `--keep` wins over `--expend`.
-- Patterns are matched again in each sample. A helper that is already exiting has no command line, so only its name can match.
+- Patterns are matched again in each sample. While a helper calls exec or exits it has no command line, so the last one that a sample saw is used.
 - A stop is for one process. Its children stay in the tree, and are ranked for themselves.
 - A stop sends SIGTERM and SIGCONT, and SIGKILL after the grace period. That period ends early if the tree grows by a further tenth of the hard ceiling.
 - A process that can't be signaled, or outlives SIGKILL by 10 s, is announced and no longer counts as expendable. Its memory still counts.

@@ -54,7 +54,7 @@ pub fn stat(pid: Int) -> Stat? {
 // Returns this program's pid as /proc numbers it.
 pub fn own_pid() -> Int? { io.read("/proc/self/stat").cut(' ').0.to_int() }
 
-// Returns a process's command line, which is empty once it's exiting.
+// Returns a process's command line, which is empty while it calls exec or exits.
 pub fn arguments(pid: Int) -> List<Text> {
   line = read_from_any_thread(pid, "cmdline") else return []
   line.utf8_lossy().trim_suffix("\0").split('\0').map(argument => copy argument)

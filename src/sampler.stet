@@ -3,9 +3,14 @@ import io
 import ./lineage { Lineage }
 import ./procfs { Malformed, Stat }
 import ./ranking { Ranking }
-import ./sample { Kib, Member, Role, Sample }
+import ./sample { Kib, Member, ProcessId, Role, Sample }
 
-pub type Sampler { lineage: Lineage, page_bytes: Int, ranking: Ranking }
+pub type Sampler {
+  lineage: Lineage,
+  page_bytes: Int,
+  ranking: Ranking,
+  command_lines: Map<ProcessId, List<Text>> = Map(),  // of the helpers in the last sample
+}
 
 // With another PID namespace's /proc, a stranger's descendants would be taken for the tree.
 pub data ForeignProc {}
@@ -36,13 +41,15 @@ pub fn Sampler.measure(edit self, main_pid: Int?) -> Sample {
   processes = @lineage.find_members(procfs.processes())
   readings = processes.map(process => @charge_for(process))
 
-  var members = List<Member>()
+  var members = List<Member>(), command_lines = Map<ProcessId, List<Text>>()
   for at, process in processes {
     charge = @confirm(process, readings[at])
     role: Role = if process.id.pid == main_pid {
       :main
     } else {
-      @ranking.role_of(process.name, procfs.arguments(process.id.pid))
+      arguments = @arguments_of(process.id)
+      command_lines[process.id] = arguments
+      @ranking.role_of(process.name, arguments)
     }
 
     members.push(Member {
@@ -54,7 +61,14 @@ pub fn Sampler.measure(edit self, main_pid: Int?) -> Sample {
     })
   }
 
+  @command_lines = command_lines
   Sample { members }
+}
+
+// A process has no command line while it calls exec or exits, so its last one stands in.
+fn Sampler.arguments_of(self, id: ProcessId) -> List<Text> {
+  shown = procfs.arguments(id.pid)
+  if shown.is_empty() and @command_lines.get(id) is some(earlier) { earlier } else { shown }
 }
 
 data Charge { kib: Kib, is_estimate: Bool = false }
