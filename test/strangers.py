@@ -46,4 +46,17 @@ def test_strangers_outlast_a_warning_a_stop_and_the_end_of_the_run():
     assert [share["name"] for share in report["shares"]] == ["boss", "leftover"], report
 
 
+def test_a_stranger_that_is_started_and_orphaned_between_samples_is_left_alone():
+    shell = """
+        (until [ -e started ]; do sleep 0.01; done; (sleep 60 & echo $! > pid); mv pid stranger) &
+        exec "$@"
+    """
+    command = "touch started; until [ -e stranger ]; do sleep 0.01; done"
+    treecap = [PROGRAM, *"--hard 1G --interval 1h --grace 0s sh -c".split(), "sleep 0.3; " + command]
+    subprocess.run(["sh", "-c", shell, "sh", *treecap], timeout=PATIENCE, check=True)
+    stranger = int(open("stranger").read())
+    assert is_running(stranger)
+    os.kill(stranger, signal.SIGKILL)
+
+
 run_tests(globals())
