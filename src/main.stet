@@ -76,6 +76,16 @@ fn run_watched(options: Options, signals: SignalQueue) -> (History, Ending?) {
 }
 
 fn run(options: Options) -> u8 {
+  // The command starts only in a process that Linux has no stranger to hand to: one that has no
+  // children yet, and isn't a container's first process.
+  claim before start_job(_) {
+    last Exec.adopted returned :ok(running)
+      and running.is_empty()
+      and last Exec.unreaped returned :ok(exited)
+      and exited.is_empty()
+      and any Process.pid() returned pid { pid != 1 }
+  }
+
   // Both reports are on what the watch recorded.
   claim before report.as_text(history, _) { watch.run returned history }
   claim before json_report.encode(history, _) { watch.run returned history }
