@@ -15,9 +15,8 @@
 6. A process that my command didn't start is never counted or signaled.
 7. A warning is never sent to a process that would die for lack of a handler.
 
-Rule 6 has one known gap. If the shell gave treecap a child before it began, as with `2> >(tee log)`, and that child's family starts and orphans a process between two samples, Linux hands the orphan to treecap with nothing to tell it from the command's own. The same goes for what `docker exec` starts, if treecap is a container's first process.
-
 ## Other rules
+- If the shell left treecap a child, as with `2> >(tee log)`, or if it's a container's first process, it hands the run to a second copy of itself, which `ps` names `exe`. The first only passes on signals and the exit code.
 - A process is charged its Pss and its SwapPss, so being swapped out doesn't make a tree look smaller.
 - A process that this user can't inspect, such as a set-id one, is charged for all of its resident pages, and the report marks it.
 - A child that's still in its parent's address space, between vfork and exec, is charged nothing. A forked child can be mistaken for one only if it has its parent's exact page counts and an OOM score of 0, as with an `oom_score_adj` of -1000, or with under 0.1% of the RAM before Linux 5.9.

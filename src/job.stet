@@ -18,6 +18,13 @@ pub fn Ending.exit_code(self) -> u8 {
 
 pub type StartError = not_runnable | failed(FsError)
 
+pub fn StartError.explanation(self) -> Text {
+  match self {
+    :not_runnable => "it's neither a binary nor a script with a #! line"
+    :failed(cause) => "{cause}"
+  }
+}
+
 pub type Job {
   child: exec.Child,
   pub readonly ending: Ending? = none,

@@ -12,6 +12,7 @@ import ./json_report
 import ./live_tree { LiveTree }
 import ./notices { Notices }
 import ./options { Options }
+import ./orphans
 import ./report
 import ./sampler { Sampler }
 import ./tree { Tree }
@@ -32,9 +33,14 @@ const not_found_code: u8 = 127
 
 data Failure { code: u8 = own_failure_code, message: Text }
 
+fn cannot_watch(why: Str) -> Failure { Failure { message: "can't watch processes here: {why}" } }
+
+// Nothing would tell an adopted stranger from a helper. It could descend from a child that the
+// shell left this process, as with `2> >(tee log)`, or from whatever enters the container that this
+// is the first process of, as with `docker exec`.
+fn could_adopt_strangers() -> Bool { Process.pid() == 1 or orphans.exist() }
+
 fn prepare_sampler(options: Options) -> Sampler {
-  // Otherwise a helper could leave the tree by outliving its parent.
-  if Exec.adopt_orphans() is :failed(cause) { fail cause }
   match Machine.memory() {
     :ok(memory) => Sampler(Process.pid(), memory.page, options.ranking())
     :failed(cause) => fail cause
@@ -44,28 +50,20 @@ fn prepare_sampler(options: Options) -> Sampler {
 fn start_job(options: Options) -> Job {
   Job.start(options.program.setting(), options.arguments.texts()) catch problem {
     code = if problem is :failed(:missing) { not_found_code } else { not_runnable_code }
-    why = match problem {
-      :not_runnable => "it's neither a binary nor a script with a #! line"
-      :failed(cause) => "{cause}"
-    }
-
-    fail Failure { code, message: "can't run {options.program.text()}: {why}" }
+    fail Failure { code, message: "can't run {options.program.text()}: {problem.explanation()}" }
   }
 }
 
 fn run_watched(options: Options, signals: SignalQueue) -> (History, Ending?) {
-  // Strangers are listed, and orphans are being adopted, before the command starts.
-  claim before start_job(_) { Exec.adopt_orphans returned :done and Sampler.new returned _ }
+  // A machine that can't be sampled is refused before the command starts.
+  claim before start_job(_) { Sampler.new returned _ }
 
   // The watch has the user's limits.
   claim before watch.run(config) {
     config.limits.hard == options.hard.kib and config.limits.main == options.main_limit?.kib
   }
 
-  sampler = prepare_sampler(options) catch e {
-    fail Failure { message: "can't watch processes here: {e}" }
-  }
-
+  sampler = prepare_sampler(options) catch e { fail cannot_watch("{e}") }
   var live = LiveTree { sampler, notices: Notices.open(), job: start_job(options) }
   history = with Inbox = QueuedSignals { queue: signals }, Tree = edit live {
     watch.run(options.config())
@@ -75,17 +73,7 @@ fn run_watched(options: Options, signals: SignalQueue) -> (History, Ending?) {
   (history, live.job.ending)
 }
 
-fn run(options: Options) -> u8 {
-  // The command starts only in a process that Linux has no stranger to hand to: one that has no
-  // children yet, and isn't a container's first process.
-  claim before start_job(_) {
-    last Exec.adopted returned :ok(running)
-      and running.is_empty()
-      and last Exec.unreaped returned :ok(exited)
-      and exited.is_empty()
-      and any Process.pid() returned pid { pid != 1 }
-  }
-
+fn run_and_report(options: Options) -> u8 {
   // Both reports are on what the watch recorded.
   claim before report.as_text(history, _) { watch.run returned history }
   claim before json_report.encode(history, _) { watch.run returned history }
@@ -103,12 +91,53 @@ fn run(options: Options) -> u8 {
     }
   }
 
+  if history.was_main_stopped() { exit_code } else { end_as(ending) }
+}
+
+// Leaves the run to a copy of this program, which starts with no children.
+fn run_in_copy(signals: SignalQueue) -> Ending {
+  arguments = Env.args().map(argument => "{argument}")
+  var job = Job.start("/proc/self/exe", arguments) catch problem {
+    fail cannot_watch("a second copy of treecap didn't start: {problem.explanation()}")
+  }
+
+  with Inbox = QueuedSignals { queue: signals } {
+    while job.ending is none { job.wait(1h) }
+  }
+
+  job.ending else panic("the loop lasts until the copy ends")
+}
+
+fn end_as(ending: Ending) -> u8 {
   // A shell leaves its loop at Ctrl-C only if its child died of that signal.
-  if ending is :killed(_) and exit_code == SignalKind.int.exit_code() {
+  if ending is :killed(_) and ending.exit_code() == SignalKind.int.exit_code() {
     Signals.exit_with_signal(:int)
   }
 
-  exit_code
+  ending.exit_code()
+}
+
+fn run(options: Options) -> u8 {
+  // The command starts only in a process that Linux has no stranger to hand to: one that has no
+  // children yet, and isn't a container's first process.
+  claim before start_job(_) {
+    last Exec.adopted returned :ok(running)
+      and running.is_empty()
+      and last Exec.unreaped returned :ok(exited)
+      and exited.is_empty()
+      and any Process.pid() returned pid { pid != 1 }
+  }
+
+  // Otherwise a helper could leave the tree by outliving its parent.
+  claim before start_job(_) { Exec.adopt_orphans returned :done }
+
+  if Exec.adopt_orphans() is :failed(cause) { fail cannot_watch("{cause}") }
+  needs_copy = could_adopt_strangers() catch e { fail cannot_watch("{e}") }
+  if needs_copy {
+    end_as(sockets.receive_signals(inbox.caught_signals, run_in_copy))
+  } else {
+    run_and_report(options)
+  }
 }
 
 fn main() -> u8 {

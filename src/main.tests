@@ -1,4 +1,6 @@
 // These run the real main on a simulated machine. The scripts in test/ give it real processes.
+import exec { FakeExec, FakeStreams, Orphan, Scripts }
+import unix { FakeProcess }
 import server/scenarios { run_command }
 
 fn expect_refused(arguments: Str, message: Str) {
@@ -22,4 +24,17 @@ test "a wrong command line is refused" with scenarios {
     expect_refused("--fast make", "unknown option --fast")
     expect run_command("--help").stdout.contains("usage")
   })
+}
+
+test "strangers could be adopted by a container's first process, or by one that has a child"
+    with Exec, Scripts = FakeExec.new(), Net = FakeStreams.new(), Process = FakeProcess {} {
+  _ = Exec.adopt_orphans()
+  expect not could_adopt_strangers()
+  if each(true, false) {
+    Process.own_pid = 1
+  } else {
+    Exec.orphans = [Orphan { pid: 7, is_running: each(true, false) }]
+  }
+
+  expect could_adopt_strangers()
 }

@@ -6,7 +6,8 @@ import signal
 import subprocess
 import sys
 
-from harness import PROGRAM, finish, run, run_tests, start
+import harness
+from harness import finish, run, run_tests, start
 
 ROOMY = "--hard 4G"
 
@@ -16,6 +17,11 @@ def test_streams_arguments_and_exit_code_pass_through():
     process = start(ROOMY, "sh", "-c", script, "sh", "--help", "a b", stdin=subprocess.PIPE)
     output, errors = finish(process, 7, input="in\n")
     assert output == "in\n--help a b\n" and errors.startswith("oops\n"), (output, errors)
+
+
+def test_an_argument_need_not_be_text():
+    output, _ = finish(start(ROOMY, "printf", "%s", b"caf\xe9", text=False), 0)
+    assert output == b"caf\xe9", output
 
 
 def test_other_descriptors_pass_through():
@@ -65,7 +71,7 @@ sys.exit(40 + count)
 """
     pid, terminal = pty.fork()
     if pid == 0:
-        os.execv(PROGRAM, [PROGRAM, *ROOMY.split(), sys.executable, "-c", script])
+        os.execv(harness.PROGRAM, [harness.PROGRAM, *ROOMY.split(), sys.executable, "-c", script])
     os.write(terminal, b"hello\n")
     shown = b""
     while b"HELLO" not in shown:
@@ -77,4 +83,17 @@ sys.exit(40 + count)
 # Whatever runs this script may have left these ignored, which the commands would inherit.
 for inherited in [signal.SIGINT, signal.SIGQUIT, signal.SIGHUP]:
     signal.signal(inherited, signal.SIG_DFL)
+run_tests(globals())
+
+# All of that holds too when treecap is left a child, and so hands the run to a copy of itself.
+os.mkdir("in_a_copy")
+os.chdir("in_a_copy")
+with open("launcher", "w") as launcher:
+    launcher.write(f"""#!{sys.executable}
+import os, sys
+if os.fork() == 0: os._exit(0)
+os.execv({harness.PROGRAM!r}, sys.argv)
+""")
+os.chmod("launcher", 0o755)
+harness.PROGRAM = os.path.abspath("launcher")
 run_tests(globals())
