@@ -19,11 +19,12 @@ pub ForeignProc is Shown {
   fn text(self) -> LogLine { "/proc belongs to another PID namespace" }
 }
 
-// Call this before the command starts. It fails if /proc doesn't give proportional sizes.
+// Fails if /proc can't be listed, or doesn't give proportional sizes.
 pub fn Sampler.new(own_pid: Int, page_bytes: Int, take ranking: Ranking) -> Sampler {
   if procfs.own_pid() != own_pid { fail ForeignProc {} }
   _ = io.read("/proc/{own_pid}/smaps_rollup")
-  Sampler { lineage: Lineage(own_pid, procfs.processes()), page_bytes, ranking }
+  _ = procfs.processes()
+  Sampler { lineage: Lineage(own_pid), page_bytes, ranking }
 }
 
 // `main_pid` is none once the main process has ended.
