@@ -1,6 +1,8 @@
 #!/usr/bin/env python3
 """What becomes of real helpers that outlive the main process."""
-from harness import finish, is_running, peak_of, python, run, run_tests, start
+import os
+
+from harness import PATIENCE, finish, is_running, peak_of, python, run, run_tests, start
 
 OPTIONS = "--hard 200M --interval 10ms"
 
@@ -19,6 +21,25 @@ sys.exit(3)
     output, errors = run(OPTIONS + " --grace 1s", *python(script), code=3)
     assert errors.count("it has outlived the main process") == 2, errors
     assert [is_running(pid) for pid in output.split()] == [False] * 3, output
+
+
+def start_relay_race(options, legs):
+    """Each process starts the next and exits, too soon for a sample to find it and signal it."""
+    with open("relay", "w") as relay:
+        relay.write("if [ $1 -gt 0 ]; then sh relay $(($1 - 1)) & else : > finished; fi")
+    return start(options, "sh", "relay", str(legs))
+
+
+def test_a_helper_that_keeps_forking_and_exiting_is_stopped():
+    finish(start_relay_race(OPTIONS + " --grace 0s", legs=20000), 0)
+    assert not os.path.exists("finished")
+
+
+def test_wait_lasts_for_a_helper_that_keeps_forking_and_exiting():
+    process = start_relay_race(OPTIONS + " --grace 0s --wait", legs=1000)
+    process.wait(PATIENCE)
+    assert os.path.exists("finished")
+    finish(process, 0)
 
 
 def test_a_thousand_helpers_are_all_counted_and_stopped():
