@@ -21,12 +21,14 @@ pub data Actor {
   sizes: List<Kib>,  // for each second of the run, and the last one from then on
   lifetime: Duration = 1h,
   temper: Temper = :obedient,
+  is_elusive: Bool = false,  // No sample shows it.
 }
 
 pub data FakeTree {
   actors: List<Actor>,
   shared_kib: Kib = 0,  // divided among the processes that are running
   asked_to_end_at: Duration = forever,
+  samples_fail_from: Duration = forever,
   started: MonotonicTime? = none,  // at the first pause
   elapsed: Duration = 0s,
   signals: List<(Int, Force)> = [],
@@ -35,9 +37,11 @@ pub data FakeTree {
   announcements: List<Text> = [],
 }
 
+pub fn FakeTree.living(self) -> List<Actor> { @actors.filter(actor => @elapsed < actor.lifetime) }
+
 pub fn FakeTree.sample(self) -> Sample {
-  living = @actors.filter(actor => @elapsed < actor.lifetime)
-  members = living.map(actor => {
+  living = @living()
+  members = living.filter(actor => not actor.is_elusive).map(actor => {
     own_kib = actor.sizes[min(@elapsed.seconds(), actor.sizes.size - 1)]
     process(actor.pid, actor.role, own_kib + @shared_kib / living.size)
   })
@@ -46,7 +50,13 @@ pub fn FakeTree.sample(self) -> Sample {
 }
 
 pub FakeTree is Tree {
-  fn measure(self) -> Tree.measure { :measured(@sample()) }
+  fn measure(self) -> Tree.measure {
+    if @elapsed >= @samples_fail_from {
+      :failed("too many open files")
+    } else {
+      :measured(@sample())
+    }
+  }
 
   fn pause(edit self, duration: Duration) -> Tree.pause {
     started = @started else Clock.monotonic()

@@ -244,3 +244,43 @@ test "a whole run matches a simple model, and leaves behind only the unstoppable
   for at, helper in helpers { expect left.has(at + 3) != helper.is_mortal() }
   expect not left.has(2)
 }
+
+type Seconds = Int where 0 <= it <= 8
+data Leftover { lifetime: Seconds, temper: Temper, is_elusive: Bool }
+type Leftovers = List<Leftover> where it.size <= 4
+
+// The main process ends after 1 s, and the tree stays under its ceiling.
+fn tree_with(leftovers: Leftovers, samples_fail_from: Seconds?) -> FakeTree {
+  var actors: List<Actor> = [Actor { ..main_using([10]), lifetime: 1s }]
+  for at, leftover in leftovers {
+    actors.push(Actor {
+      pid: at + 3,
+      sizes: [10],
+      lifetime: 1s * leftover.lifetime,
+      temper: leftover.temper,
+      is_elusive: leftover.is_elusive,
+    })
+  }
+
+  FakeTree { actors, samples_fail_from: samples_fail_from.map(second => 1s * second) else forever }
+}
+
+test "whatever samples miss, a helper outlives the run only if it can't be stopped, and not in silence" (
+  leftovers: Leftovers,
+  samples_fail_from: Seconds?,
+) with Tree = tree_with(leftovers, samples_fail_from) {
+  _ = run(usual)
+  expect Tree.living().all(actor => actor.temper is :stuck | :privileged)
+  expect Tree.living().is_empty() or Tree.announcements.any(line => line.starts_with("can't stop"))
+}
+
+test "whatever samples miss, --wait lasts just as long as the helpers do" (
+  leftovers: Leftovers,
+  samples_fail_from: Seconds?,
+) with Tree = tree_with(leftovers, samples_fail_from) {
+  sim.set_max_delay(0ms)
+  Tree.asked_to_end_at = 1m
+  _ = run(waiting)
+  expect Tree.signals.is_empty()
+  expect Tree.elapsed == Tree.actors.map(actor => actor.lifetime).max()
+}
