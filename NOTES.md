@@ -27,10 +27,10 @@
 - A stop sends SIGTERM and SIGCONT, and SIGKILL after the grace period. That period ends early if the tree grows by a further tenth of the hard ceiling.
 - A process that can't be signaled, or outlives SIGKILL by 10 s, is announced and no longer counts as expendable. Its memory still counts.
 - After a warning, the tree has to fall below nine tenths of the soft ceiling before it's warned again.
-- Helpers that outlive the main process, kept ones included, get one grace period to finish before they're all stopped together.
+- Helpers that outlive the main process, kept ones included, get one grace period to finish before they're all stopped together. Any that samples miss, or that start after that, get SIGKILL alone. treecap says so if one can't be stopped.
 - `--wait` gives way to that if the main process was stopped, if treecap was sent SIGTERM, SIGINT, SIGHUP or SIGQUIT, or if the kept helpers pass the hard ceiling by themselves in two samples in a row.
 - Those four signals, SIGUSR1 and SIGUSR2 are passed on to the main process. SIGINT and SIGQUIT aren't while it's in a terminal's foreground, since the terminal sends them itself.
-- A sample that fails doesn't end the run. The first is announced, and the report counts them all. If samples keep failing, no limit is enforced, and leftover helpers aren't found.
+- A sample that fails doesn't end the run. The first is announced, and the report counts them all. If samples keep failing, no limit is enforced.
 - A command that ends before the first sample has a peak of 0.
 - Messages and reports show a process's name, and never its command line, which may hold secrets.
 - A report file that can't be saved makes the exit code 125, and the message gives the code that it replaces.

@@ -1,6 +1,6 @@
 // A tree of scripted processes that runs in simulated time.
 import tasks
-import ./helpers { process }
+import ./helpers { id_of, process }
 import ./sample { Kib, ProcessId, Role, Sample }
 import ./tree { Force, Tree }
 import ./warning { WarningSignal }
@@ -80,6 +80,14 @@ pub FakeTree is Tree {
     @signals.push((id.pid, force))
     @signal_times.push(@elapsed)
     :sent
+  }
+
+  fn has_orphans(self) -> Bool { @living().any(actor => actor.role is not :main) }
+
+  fn kill_orphans(edit self, unstoppable: [ProcessId]) -> Tree.kill_orphans {
+    ids = @living().map(actor => id_of(actor.pid))
+    answers = ids.filter(id => not unstoppable.has(id)).map(id => @signal(id, :kill))
+    if answers.has(:sent) { :sent } else if ids.is_empty() { :gone } else { :refused("denied") }
   }
 
   fn warn(edit self, id: ProcessId, _signal: WarningSignal) -> Tree.warn {

@@ -1,8 +1,10 @@
 // Provides the Tree port from real processes.
+import exec { Exec }
 import unix { ProcessControl, SignalKind }
 import ./job { Job }
 import ./lineage { Lineage }
 import ./notices { Notices }
+import ./orphans
 import ./sample { ProcessId }
 import ./sampler { Sampler }
 import ./tree { Force, Tree }
@@ -58,6 +60,30 @@ pub LiveTree is Tree {
     }
 
     :sent
+  }
+
+  // If the system can't say, there may be some.
+  fn has_orphans(self) -> Bool {
+    orphans.exist() catch _ { true }
+  }
+
+  fn kill_orphans(self, unstoppable: [ProcessId]) -> Tree.kill_orphans {
+    pids = orphans.running() catch e { return :refused("{e}") }
+    var was_sent = false, refusal: Text? = none
+    for pid in pids {
+      if unstoppable.any(id => id.pid == pid) {
+        refusal = "pid {pid} is still running"
+        continue
+      }
+
+      match Exec.signal_adopted(pid, :kill) {
+        :done => was_sent = true
+        :failed(:missing) => {}
+        :failed(cause) => refusal = "pid {pid}: {cause}"
+      }
+    }
+
+    if was_sent { :sent } else if refusal is some(why) { :refused(why) } else { :gone }
   }
 
   fn warn(edit self, id: ProcessId, signal: WarningSignal) -> Tree.warn {

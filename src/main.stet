@@ -23,7 +23,9 @@ claim never uses ProcessControl except [Tree.signal, Tree.warn]
 claim never uses ProcessControl.signal except [ProcessControl.signal_exact]
 claim never uses Tree.signal except [watch.run]
 claim never uses Tree.warn except [watch.run]
+claim never uses Tree.kill_orphans except [watch.run]
 claim never uses Exec.signal except [Job.forward]
+claim never uses Exec.signal_adopted except [Tree.kill_orphans]
 
 // These follow timeout(1), and leave the usual codes to the command.
 const main_stopped_code: u8 = 124

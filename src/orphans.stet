@@ -12,7 +12,7 @@ pub fn exist() -> Bool {
   }
 }
 
-fn running() -> List<Int> {
+pub fn running() -> List<Int> {
   match take Exec.adopted() {
     :ok(pids) => pids
     :failed(cause) => fail cause

@@ -17,6 +17,14 @@ pub port Tree {
 
   signal(id: ProcessId, force: Force) -> sent | gone | refused(Text)
 
+  // Once the main process has ended, any helper that's left is an orphan or descends from one.
+  // These two ask the system for the orphans, and so can't miss one as a sample can.
+  has_orphans() -> Bool
+
+  // It's :sent if SIGKILL reached any orphan, and otherwise :refused if any couldn't be signaled or
+  // is among the `unstoppable`, which aren't tried again.
+  kill_orphans(unstoppable: [ProcessId]) -> sent | gone | refused(Text)
+
   warn(id: ProcessId, signal: WarningSignal) within forever -> sent | skipped
 
   // Tells the user of something as it happens, without ever waiting for them to read it.

@@ -36,7 +36,13 @@ pub fn run(config: Config) -> History {
   claim before Watch.stop_leftovers(_) { last Tree.has_main_ended returned true }
   claim never uses Tree.signal except [Watch.enforce, Watch.stop_leftovers]
 
-  // Only processes that a sample has shown are signaled.
+  // The run is over only when the system says that no helper is left, or SIGKILL has failed.
+  claim last Tree.has_orphans returned false
+    or last Tree.kill_orphans returned :refused(_)
+    or (Tree.kill_orphans called and has_clock_advanced_by(10s))
+  claim before Tree.kill_orphans(_) { Watch.stop_leftovers returned _ }
+
+  // Until then, only processes that a sample has shown are signaled.
   claim before Tree.signal(id, _) { was_sampled(id) }
   claim before Tree.warn(id, _) { was_sampled(id) }
 
@@ -52,6 +58,7 @@ pub fn run(config: Config) -> History {
 
   watch.enforce(config.limits)
   watch.stop_leftovers()
+  kill_the_rest(watch.unstoppable)
   watch.history
 }
 
@@ -150,11 +157,14 @@ fn Watch.is_waiting_for_helpers(edit self) -> Bool {
 // Kept helpers that pass the ceiling by themselves end the wait, as they'd have ended the main
 // process.
 fn Watch.has_helpers_to_wait_for(edit self) -> Bool {
-  failures_before = @history.failed_sample_count
-  leftovers = @find_leftovers()
-  if @history.failed_sample_count > failures_before { return true }  // They may still be there.
-  kept = Sample { members: leftovers.members.filter(member => member.role is :kept) }
-  not leftovers.members.is_empty() and kept.total_kib() <= @config.limits.hard
+  if not Tree.has_orphans() { return false }
+  sample = @measure() else return true
+  kept = Sample { members: sample.members.filter(member => member.role is :kept) }
+  kept.total_kib() <= @config.limits.hard and not @has_only_the_unstoppable(sample)
+}
+
+fn Watch.has_only_the_unstoppable(self, sample: Sample) -> Bool {
+  not sample.members.is_empty() and sample.members.all(member => @unstoppable.has(member.id))
 }
 
 fn Watch.stop(edit self, stop: Stop) {
@@ -196,14 +206,28 @@ fn Watch.stop_leftovers(edit self) {
   }
 
   @kill_after_grace(asked, leftovers.total_kib())
+}
 
-  // Those may have started others meanwhile, which would do the same if they had the time.
-  loop {
-    invariant is_peak_so_far(@history.peak, old @history.peak)
+// Kills the helpers that samples have missed, and any that the leftovers started as they ended,
+// which would do the same if they had the time.
+fn kill_the_rest(unstoppable: [ProcessId]) {
+  started = Clock.monotonic()
+  var has_killed = false
+  while Tree.has_orphans() {
+    match Tree.kill_orphans(unstoppable) {
+      :gone => {}
+      :sent => {
+        if not has_killed { Tree.announce("killing the helpers that remain") }
+        has_killed = true
+      }
+      :refused(why) => return Tree.announce("can't stop every helper: {why}")
+    }
 
-    latecomers = @find_leftovers().members
-    if latecomers.is_empty() { return }
-    @kill(latecomers)
+    if Clock.monotonic() - started >= kill_timeout {
+      return Tree.announce("can't stop every helper: some outlived SIGKILL")
+    }
+
+    _ = Tree.pause(1ms)  // Their children become orphans in turn.
   }
 }
 

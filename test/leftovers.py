@@ -56,6 +56,17 @@ def test_wait_lets_a_helper_finish():
     assert output == "done\n", output
 
 
+def test_wait_lasts_for_a_helper_whose_first_thread_has_exited():
+    script = """
+import ctypes, threading
+def work(): time.sleep(0.5); print("done", flush=True); os._exit(0)
+if os.fork() == 0:
+    threading.Thread(target=work).start()
+    ctypes.CDLL(None).pthread_exit(0)
+"""
+    assert run(OPTIONS + " --grace 0s --wait", *python(script))[0] == "done\n"
+
+
 def test_sigterm_ends_the_wait():
     process = start(OPTIONS + " --grace 0s --wait", "sh", "-c", "trap '' TERM; sleep 99 & echo $!")
     pid = int(process.stdout.readline())
