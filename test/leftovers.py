@@ -12,6 +12,12 @@ def test_a_helper_that_is_about_to_finish_may():
     assert output == "last words\n", output
 
 
+def test_so_may_one_that_it_starts_meanwhile():
+    script = "(sleep 0.3; (sleep 0.3; echo last words) &) &"
+    output, errors = run(OPTIONS + " --grace 30s", "sh", "-c", script)
+    assert output == "last words\n", errors
+
+
 def test_a_daemon_is_stopped_with_whatever_it_starts_at_sigterm():
     script = """
 def start_heir(*_): print(helper("heir"), flush=True); os._exit(0)
