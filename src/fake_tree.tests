@@ -19,7 +19,8 @@ pub data Actor {
   pid: Int,
   role: Role = :expendable(0),
   sizes: List<Kib>,  // for each second of the run, and the last one from then on
-  lifetime: Duration = 1h,
+  birth: Duration = 0s,
+  lifetime: Duration = 1h,  // from the start of the run
   temper: Temper = :obedient,
   is_elusive: Bool = false,  // No sample shows it.
 }
@@ -37,7 +38,9 @@ pub data FakeTree {
   announcements: List<Text> = [],
 }
 
-pub fn FakeTree.living(self) -> List<Actor> { @actors.filter(actor => @elapsed < actor.lifetime) }
+pub fn FakeTree.living(self) -> List<Actor> {
+  @actors.filter(actor => actor.birth <= @elapsed < actor.lifetime)
+}
 
 pub fn FakeTree.sample(self) -> Sample {
   living = @living()

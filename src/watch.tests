@@ -284,3 +284,24 @@ test "whatever samples miss, --wait lasts just as long as the helpers do" (
   expect Tree.signals.is_empty()
   expect Tree.elapsed == Tree.actors.map(actor => actor.lifetime).max()
 }
+
+test "leftovers that hand on their work have one whole grace period between them" (
+  leftovers: Leftovers,
+  samples_fail_from: Seconds?,
+) with Tree = tree_with(leftovers, samples_fail_from) {
+  sim.set_max_delay(0ms)
+
+  // Each is started just before the last of those before it ends.
+  var end = 1s
+  for edit helper in Tree.actors[1..] {
+    helper.birth = end - 100ms
+    end = max(end, helper.lifetime)
+  }
+
+  _ = run(Config { ..usual, grace: 5s })
+  if end <= 6s {
+    expect Tree.signals.is_empty() and Tree.elapsed == end
+  } else {
+    expect Tree.signal_times.all(time => time >= 6s)
+  }
+}
