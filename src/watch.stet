@@ -196,9 +196,7 @@ fn Watch.stop(edit self, stop: Stop) {
 fn Watch.stop_leftovers(edit self) {
   claim is_peak_so_far(@history.peak, old @history.peak)
 
-  // Some are about to finish, as a `tee` is that's writing the last of the output.
-  _ = @wait_for(@find_leftovers().members, @config.grace, max_kib: @config.limits.hard)
-
+  @let_leftovers_finish()
   leftovers = @find_leftovers()
   asked = @send_to_each(leftovers.members, :terminate)
   for helper in asked {
@@ -206,6 +204,22 @@ fn Watch.stop_leftovers(edit self) {
   }
 
   @kill_after_grace(asked, leftovers.total_kib())
+}
+
+// Some are about to finish, as a `tee` is that's writing the last of the output. They get one grace
+// period, as long as they stay under the ceiling.
+fn Watch.let_leftovers_finish(edit self) {
+  claim is_peak_so_far(@history.peak, old @history.peak)
+
+  started = Clock.monotonic()
+  while Clock.monotonic() - started < @config.grace and Tree.has_orphans() {
+    if @measure() is some(sample)
+        and (sample.total_kib() > @config.limits.hard or @has_only_the_unstoppable(sample)) {
+      return
+    }
+
+    _ = Tree.pause(min(@config.interval, stopping_interval))
+  }
 }
 
 // Kills the helpers that samples have missed, and any that the leftovers started as they ended,
