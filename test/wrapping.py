@@ -37,6 +37,7 @@ def test_death_by_a_signal():
 
 def test_a_command_that_cannot_start():
     run(ROOMY, "./missing", code=127)
+    assert "no such file" in run(ROOMY, "", code=127)[1]
     open("plain", "w").close()
     run(ROOMY, "./plain", code=126)
 
