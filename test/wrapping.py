@@ -42,6 +42,19 @@ def test_a_command_that_cannot_start():
     run(ROOMY, "./plain", code=126)
 
 
+def test_any_bad_name_gets_the_exit_code_that_env_gives():
+    open("plain", "w").close()
+    os.symlink("loop", "loop")
+    os.symlink("missing", "dangling")
+    with open("no_interpreter", "w") as script:
+        script.write("#!/missing\n")
+    os.chmod("no_interpreter", 0o755)
+    names = ["", " ", "plain", "plain/below", "loop", "dangling", "no_interpreter", "x" * 300]
+    for program in [prefix + name for name in names for prefix in ["", "./"]]:
+        expected = subprocess.run(["env", program], capture_output=True).returncode
+        run(ROOMY, program, code=expected)
+
+
 def test_the_commands_own_options_are_not_the_wrappers():
     run(ROOMY + " --report ours.json", "true", "--report", "theirs.json")
     assert os.listdir() == ["ours.json"]
