@@ -32,6 +32,7 @@ pub type Job {
 }
 
 pub fn Job.start(program: Setting, arguments: [Text]) -> Job {
+  if program.is_empty() { fail StartError.failed(:missing) }
   options = exec.Start {
     input: :inherit,
     output: :inherit,
