@@ -52,3 +52,8 @@ test "a file that can't be understood or read isn't taken for a process that end
   Fs.read.answer_next(:failed(:other))
   expect proportional_kib(10) fails io.Error { reason: :other, .. }
 }
+
+test "page counts that are cut short are malformed" {
+  write_proc_file(10, "statm", "250")
+  expect page_counts(10) fails Malformed { pid: 10, file: "statm" }
+}
