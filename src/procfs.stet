@@ -67,9 +67,12 @@ pub fn proportional_kib(pid: Int) -> Kib? {
   parse_rollup(rollup.utf8_lossy()) else fail Malformed { pid, file: "smaps_rollup" }
 }
 
-// Returns the sizes of the parts of a process's address space, in pages. It's none if the mount
-// option hidepid hides them, or if the first thread has exited, when they all read as 0.
-pub fn page_counts(pid: Int) -> List<Int>? {
+// The sizes of the parts of an address space, in pages.
+pub type PageCounts = List<Int> where it.size == 7
+
+// Returns none if the mount option hidepid hides the counts, or if the first thread has exited,
+// when they all read as 0.
+pub fn page_counts(pid: Int) -> PageCounts? {
   found = read_unless_gone("/proc/{pid}/statm") catch io.Error { reason: :denied, .. } {
     return none
   }
