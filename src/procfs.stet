@@ -79,6 +79,7 @@ pub fn page_counts(pid: Int) -> PageCounts? {
 
   line = try found
   counts = line.words().map(word => word.to_int() else fail Malformed { pid, file: "statm" })
+  if counts.size != 7 { fail Malformed { pid, file: "statm" } }
   if counts.all(count => count == 0) { none } else { counts }
 }
 
