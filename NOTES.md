@@ -1,14 +1,7 @@
 # Notes
 
 ## Open questions
-- **What if the main process is over the hard ceiling by itself, and keeps starting helpers?** The spec spares it while any expendable helper remains, so its helpers are stopped as they come, and it may never be. In the same way, a stream of first-ranked helpers shields a large one that ranks after them. The spec is followed to the letter: a Python program with a `multiprocessing.Pool`, which replaces its workers, reached 2 GiB under `--hard 300M`. `--main-limit` closes the first gap, and has no default because the spec gives none. Should it default to the hard ceiling?
-- **Is a helper that the user didn't rank expendable?** Taken as yes, after all the ranked ones. `--keep` says otherwise.
-- **Which signal warns, and who gets it?** Taken as SIGURG to the whole tree, because a process that doesn't expect it ignores it. SIGUSR1 would kill most programs.
-- **What becomes of helpers that outlive the main process?** Taken as: they are stopped, so that none runs on without a ceiling. `--wait` watches them until they finish instead.
-- **Should treecap end the run if samples keep failing?** Taken as no: the command runs on with no ceiling, and the report says so. The alternative is to stop the tree after some time without a sample.
-- **Should a SIGINT or SIGQUIT from `kill` reach a command in a terminal's foreground?** It doesn't today, because treecap can't see who sent a signal, and takes it for the terminal's. The alternative is to pass on every one, so that the command gets each Ctrl-C twice.
-- **What should a process that can't be inspected be charged?** Taken as all of its resident pages, so two that share 100 MiB count as 200 MiB, and may be stopped for it. Charging less would let them pass the ceiling.
-- **Should helpers die if treecap is sent SIGKILL?** Only the main process does. Ending the rest would take a second process that outlives treecap, or a control group.
+None.
 
 ## Rules that must always hold
 1. My main process is stopped only when it has passed its own limit, or the tree is over the hard ceiling and no expendable helper remains.
@@ -18,24 +11,28 @@
 5. The shares in the report add up exactly to the peak, and the peak is the largest total that was sampled.
 6. A process that my command didn't start is never counted or signaled.
 7. A warning is never sent to a process that would die for lack of a handler.
+8. A main process that stays over its own limit is stopped, however many helpers it forks or replaces.
 
 ## Other rules
 - If the shell left treecap a child, as with `2> >(tee log)`, or if it's a container's first process, it hands the run to a second copy of itself, which `ps` names `exe`. The first only passes on signals and the exit code.
 - A process is charged its Pss and its SwapPss, so being swapped out doesn't make a tree look smaller.
-- A process that this user can't inspect, such as a set-id one, is charged for all of its resident pages, and the report marks it.
+- A process that this user can't inspect, such as a set-id one, is charged for all of its resident pages, and the report marks it. So two that share 100 MiB count as 200 MiB.
 - A child that's still in its parent's address space, between vfork and exec, is charged nothing. A forked child can be mistaken for one only if it has its parent's exact page counts and an OOM score of 0, as with an `oom_score_adj` of -1000, or with under 0.1% of the RAM before Linux 5.9.
 - A process that ends while a sample is being taken is charged nothing in it, and one that shrinks is read again and charged the smaller amount.
 - A limit is passed only by going above it, and a stop needs two samples in a row that call for one, both taken after the last stop. So the peak may be above the ceiling although nothing was stopped.
+- A helper that the user didn't rank is expendable, after all the ranked ones. The ranking holds even when a stream of first-ranked helpers shields a larger one.
 - Of two helpers with the same rank and size, the younger goes first. `--keep` wins over `--expend`.
 - Patterns are matched again in each sample. While a helper calls exec or exits it has no command line, so the last one that a sample saw is used.
 - A stop is for one process. Its children stay in the tree, and are ranked for themselves.
 - A stop sends SIGTERM and SIGCONT, and SIGKILL after the grace period. That period ends early if the tree grows by a further tenth of the hard ceiling.
 - A process that can't be signaled, or outlives SIGKILL by 10 s, is announced and no longer counts as expendable. Its memory still counts.
+- The warning goes to the whole tree. It's SIGURG by default, which a process that doesn't expect it ignores.
 - After a warning, the tree has to fall below nine tenths of the soft ceiling before it's warned again.
-- Helpers that outlive the main process, kept ones included, get one grace period to finish before they're all stopped together. Any that samples miss, or that start after that, get SIGKILL alone. treecap says so if one can't be stopped.
+- Helpers that outlive the main process, kept ones included, are stopped unless `--wait` is given. They get one grace period to finish before they're all stopped together. Any that samples miss, or that start after that, get SIGKILL alone. treecap says so if one can't be stopped.
 - `--wait` gives way to that if the main process was stopped, if treecap was sent SIGTERM, SIGINT, SIGHUP or SIGQUIT, or if the kept helpers pass the hard ceiling by themselves in two samples in a row.
-- Those four signals, SIGUSR1 and SIGUSR2 are passed on to the main process. SIGINT and SIGQUIT aren't while it's in a terminal's foreground, since the terminal sends them itself.
-- A sample that fails doesn't end the run. The first is announced, and the report counts them all. If samples keep failing, no limit is enforced.
+- Those four signals, SIGUSR1 and SIGUSR2 are passed on to the main process. SIGINT and SIGQUIT aren't while it's in a terminal's foreground, since the terminal sends them itself. That goes for one from `kill` too.
+- If treecap is sent SIGKILL, only the main process dies with it.
+- A sample that fails doesn't end the run. The first is announced, and the report counts them all. If samples keep failing, the command runs on and no limit is enforced.
 - A command that ends before the first sample has a peak of 0.
 - Messages and reports show a process's name, and never its command line, which may hold secrets.
 - A report file that can't be saved makes the exit code 125, and the message gives the code that it replaces.
