@@ -57,6 +57,53 @@ def test_the_main_process_goes_at_its_own_limit():
     assert stopped(errors) == ["boss"] and "its own limit" in errors, errors
 
 
+def test_a_growing_main_process_is_not_shielded_by_a_stream_of_helpers():
+    script = """
+import subprocess
+for _ in range(40):
+    hold(20)
+    for _ in range(3): subprocess.Popen(["sleep", "5"])
+    time.sleep(0.1)
+print("finished")
+"""
+    output, errors = run("--hard 200M --grace 100ms", *python(script), code=124)
+    assert output == "" and "its own limit" in errors, errors
+
+
+def test_forks_do_not_hide_the_main_process_from_its_own_limit():
+    # The second sample comes after the forks, when its share is a quarter of what it holds.
+    script = "hold(120); [helper('twin') for _ in range(3)]; time.sleep(10); print('finished')"
+    options = "--hard 1G --main-limit 100M --interval 1s --grace 100ms"
+    output, errors = run(options, *python(script), code=124)
+    assert output == "" and "its own limit" in errors, errors
+
+
+def test_shared_memory_is_divided_for_the_main_limit():
+    script = """
+area = mmap.mmap(-1, 120 << 20)
+def touch():
+    for at in range(0, 120 << 20, 4096): area[at] = 1
+ready, tell = os.pipe()
+for _ in range(3):
+    if os.fork() == 0:
+        touch()
+        os.write(tell, b".")
+        time.sleep(60)
+        os._exit(0)
+for _ in range(3): os.read(ready, 1)
+touch()
+time.sleep(1)
+print("finished")
+"""
+    output, errors = run("--hard 1G --main-limit 100M --grace 100ms", *python(script))
+    assert output == "finished\n", errors
+
+
+def test_a_helper_over_the_ceiling_does_not_count_toward_the_main_limit():
+    output, errors = run(OPTIONS, *python("helper('hog', 210); print(os.wait()[1])"))
+    assert output == "15\n" and stopped(errors) == ["hog"] and "hard ceiling" in errors, errors
+
+
 def test_a_helper_that_ignores_sigterm_is_killed():
     script = "helper('deaf', 210, on_term=signal.SIG_IGN); sys.exit(os.wait()[1])"
     run(OPTIONS + " --grace 100ms", *python(script), code=9)
