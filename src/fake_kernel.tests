@@ -6,7 +6,7 @@ import ./fake_proc { rollup, stat_line }
 pub const own_pid = 10
 
 // The pages that processes may share. Each user's part of them is a whole number of KiB.
-const common_pages = 840
+pub const common_pages = 840
 
 pub data Task {
   pid: Int,
@@ -27,7 +27,12 @@ pub type Release = exit | exec | unmap
 // It happens just before the read that has this number.
 pub data Event { read: Int, pid: Int, release: Release }
 
-pub data FakeKernel { tasks: List<Task> = [], events: List<Event> = [], read_count: Int = 0 }
+pub data FakeKernel {
+  tasks: List<Task> = [],
+  are_common_pages_anonymous: Bool = false,  // Otherwise they're a file's, or shared memory.
+  events: List<Event> = [],
+  read_count: Int = 0,
+}
 
 // What the tasks really use, with each page counted once.
 pub fn used_kib(tasks: [Task]) -> Int {
@@ -45,6 +50,10 @@ fn FakeKernel.address_space_of(self, task: Task) -> Task {
 fn FakeKernel.pss_of(self, space: Task) -> Int {
   users = @tasks.count(task => task.maps_common_pages)
   4 * space.private_pages + if space.maps_common_pages { 4 * common_pages / users } else { 0 }
+}
+
+fn FakeKernel.anonymous_kib_of(self, space: Task) -> Int {
+  4 * if @are_common_pages_anonymous { space.resident_pages() } else { space.private_pages }
 }
 
 fn FakeKernel.apply(edit self, event: Event) {
@@ -78,7 +87,7 @@ fn FakeKernel.contents(self, path: Str) -> Text? {
       resident_pages: space.resident_pages(),
     )
     "statm" => "9000 {space.resident_pages()} 0 121 0 76 0"
-    "smaps_rollup" => rollup(@pss_of(space))
+    "smaps_rollup" => rollup(@pss_of(space), anonymous: @anonymous_kib_of(space))
     "oom_score" => if task.is_vforked { "0\n" } else { "666\n" }
     else => none
   }

@@ -60,9 +60,10 @@ fn run_watched(options: Options, signals: SignalQueue) -> (History, Ending?) {
   // A machine that can't be sampled is refused before the command starts.
   claim before start_job(_) { Sampler.new returned _ }
 
-  // The watch has the user's limits.
+  // The watch has the user's limits, and the main process always has one of its own.
   claim before watch.run(config) {
-    config.limits.hard == options.hard.kib and config.limits.main == options.main_limit?.kib
+    config.limits.hard == options.hard.kib
+      and config.limits.main == (options.main_limit else options.hard).kib
   }
 
   sampler = prepare_sampler(options) catch e { fail cannot_watch("{e}") }

@@ -1,6 +1,7 @@
 import system { FakeDisk }
-import ./fake_kernel { Event, FakeKernel, Release, Task, own_pid, used_kib }
+import ./fake_kernel { Event, FakeKernel, Release, Task, common_pages, own_pid, used_kib }
 import ./fake_proc { rollup, stat_line, write_proc_file }
+import ./policy { Limits }
 
 with Fs, Disk, FileInfo, FileControl = FakeDisk.new()
 
@@ -151,11 +152,33 @@ fn family_of(births: Births) -> List<Task> {
   tasks
 }
 
-test "a sample counts each page of any family exactly once" (births: Births)
-    with Fs = FakeKernel {} {
+test "a sample counts each page of any family exactly once" (
+  births: Births,
+  are_common_pages_anonymous: Bool,
+) with Fs = FakeKernel { are_common_pages_anonymous } {
   var sampler = Sampler(own_pid, 4096, Ranking {})
   Fs.tasks = family_of(births)
   expect sampler.measure(11).total_kib() == used_kib(Fs.tasks)
+}
+
+test "in any family, the main process's own limit divides only the pages that aren't anonymous" (
+  births: Births,
+  are_common_pages_anonymous: Bool,
+) with Fs = FakeKernel { are_common_pages_anonymous } {
+  var sampler = Sampler(own_pid, 4096, Ranking {})
+  Fs.tasks = family_of(births)
+  sample = sampler.measure(11)
+
+  users = if are_common_pages_anonymous {
+    1
+  } else {
+    Fs.tasks.count(task => task.maps_common_pages)
+  }
+
+  used = 4 * Fs.tasks[0].private_pages + 4 * common_pages / users
+  limits = Limits { hard: each(0, 1 << 40), main: each(used - 1, used) }
+  verdict = policy.choose_victim(sample, limits, [])
+  expect (verdict?.reason == :over_own_limit) == (limits.main != used)
 }
 
 type ReadCount = Int where 0 <= it < 40
