@@ -40,7 +40,7 @@ fn report_on(history: History, exit_code: u8) -> Report {
     failed_samples: history.failed_sample_count,
     shares: history.peak.largest_first().map(share_of),
     stops: history.stops.map(stop => Stop {
-      process: share_of(stop.verdict.victim),
+      process: Share { ..share_of(stop.verdict.victim), kib: stop.verdict.kib() },
       total_kib: stop.total_kib,
       reason: stop.verdict.reason,
     }),

@@ -12,6 +12,11 @@ pub table Reason | explanation: Str {
 
 pub data Verdict { victim: Member, reason: Reason }
 
+// The amount that the victim was judged by.
+pub fn Verdict.kib(self) -> Kib {
+  if @reason is :over_own_limit { @victim.own_kib() } else { @victim.kib }
+}
+
 // Returns the next process to stop. `unstoppable` has those that this program has tried and failed
 // to stop, which would otherwise be chosen forever.
 pub fn choose_victim(sample: Sample, limits: Limits, unstoppable: [ProcessId]) -> Verdict? {
@@ -23,8 +28,17 @@ pub fn choose_victim(sample: Sample, limits: Limits, unstoppable: [ProcessId]) -
   // No excess is let pass while there's a process that may be stopped for it.
   claim (result is not none) == calls_for_a_stop(sample, limits, unstoppable)
   claim every member in sample.members {
-    if member.role is :main and not unstoppable.has(member.id) and limits.main is some(limit) {
-      member.kib <= limit or (result is some(verdict) and verdict.reason is :over_own_limit)
+    if is_over_own_limit(member, limits) and not unstoppable.has(member.id) {
+      result is some(verdict) and verdict.reason is :over_own_limit
+    }
+  }
+
+  // The amount that's reported is the one that passed the limit, and otherwise the victim's share.
+  claim if result is some(verdict) {
+    if verdict.reason is :over_own_limit {
+      verdict.kib() == max(verdict.victim.kib, verdict.victim.anonymous_kib)
+    } else {
+      verdict.kib() == verdict.victim.kib
     }
   }
 
@@ -43,7 +57,7 @@ pub fn choose_victim(sample: Sample, limits: Limits, unstoppable: [ProcessId]) -
 }
 
 fn has_passed_own_limit(member: Member, limits: Limits) -> Bool {
-  member.role is :main and limits.main is some(limit) and member.kib > limit
+  member.role is :main and limits.main is some(limit) and member.own_kib() > limit
 }
 
 // Of two helpers with the same rank and size, the younger goes first, as it has less work to lose.
@@ -61,14 +75,19 @@ spec fn is_over_ceiling(sample: Sample, limits: Limits) -> Bool {
   sample.members.sum(member => member.kib) > limits.hard
 }
 
+spec fn is_over_own_limit(member: Member, limits: Limits) -> Bool {
+  member.role is :main
+    and limits.main is some(limit)
+    and (member.kib > limit or member.anonymous_kib > limit)
+}
+
 // A limit is passed, and there's a process that may be stopped for it.
 pub spec fn calls_for_a_stop(sample: Sample, limits: Limits, unstoppable: [ProcessId]) -> Bool {
   any member in sample.members {
     not unstoppable.has(member.id) and match member.role {
       :kept => false
       :expendable(_) => is_over_ceiling(sample, limits)
-      :main =>
-        is_over_ceiling(sample, limits) or (limits.main is some(limit) and member.kib > limit)
+      :main => is_over_ceiling(sample, limits) or is_over_own_limit(member, limits)
     }
   }
 }
@@ -82,7 +101,7 @@ pub spec fn is_justified(
 ) -> Bool {
   victim = verdict.victim
   sample.members.has(victim) and match verdict.reason {
-    :over_own_limit => victim.role is :main and limits.main is some(limit) and victim.kib > limit
+    :over_own_limit => is_over_own_limit(victim, limits)
     :no_helper_left => victim.role is :main
       and is_over_ceiling(sample, limits)
       and every other in sample.members {

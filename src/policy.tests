@@ -38,6 +38,14 @@ test "the main process's own limit applies whatever its helpers use" {
   expect chosen([helper, process(2, :main, 11)], main_limit: 10) == (2, :over_own_limit)
 }
 
+test "anonymous memory counts in full only toward the main process's own limit" {
+  main = Member { ..process(2, :main, 10), anonymous_kib: 200 }
+  twin = Member { ..process(3, :expendable(0), 10), anonymous_kib: 900 }
+  expect chosen([main, twin], main_limit: 199) == (2, :over_own_limit)
+  expect chosen([main, twin], main_limit: 200) is none
+  expect chosen([main, twin, process(4, :expendable(0), 81)], main_limit: 200) == (4, :over_ceiling)
+}
+
 test "a process that couldn't be stopped isn't chosen again" {
   members: List<Member> = [process(2, :main, 1), process(3, :expendable(0), 500)]
   expect chosen(members, unstoppable: [3]) == (2, :no_helper_left)

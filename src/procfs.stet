@@ -60,9 +60,15 @@ pub fn arguments(pid: Int) -> List<Text> {
   line.utf8_lossy().trim_suffix("\0").split('\0').map(argument => copy argument)
 }
 
-// Returns a process's share of the pages that it uses, in RAM or in swap, or none if it has let go
-// of its memory. Fails with :denied if this user may not inspect it.
-pub fn proportional_kib(pid: Int) -> Kib? {
+// Two measures of the pages that a process uses in RAM. Each also has its share of those in swap.
+pub data Usage {
+  proportional_kib: Kib,  // its share of every page
+  anonymous_kib: Kib,     // the whole of each anonymous page
+}
+
+// Returns none if the process has let go of its memory. Fails with :denied if this user may not
+// inspect it.
+pub fn usage(pid: Int) -> Usage? {
   rollup = try read_from_any_thread(pid, "smaps_rollup")
   parse_rollup(rollup.utf8_lossy()) else fail Malformed { pid, file: "smaps_rollup" }
 }
@@ -148,8 +154,12 @@ fn parse_stat(pid: Int, line: [u8]) -> Stat? {
 // `position` is the field's number in proc(5), where the first field after the name is 3.
 fn number_field(fields: [[u8]], position: Int) -> Int? { (try fields.get(position - 3)).to_int() }
 
-fn parse_rollup(rollup: Str) -> Kib? {
-  Kib.of((try rollup_field(rollup, "Pss:")) + (try rollup_field(rollup, "SwapPss:")))
+fn parse_rollup(rollup: Str) -> Usage? {
+  swapped = try rollup_field(rollup, "SwapPss:")
+  Usage {
+    proportional_kib: try Kib.of((try rollup_field(rollup, "Pss:")) + swapped),
+    anonymous_kib: try Kib.of((try rollup_field(rollup, "Anonymous:")) + swapped),
+  }
 }
 
 fn rollup_field(rollup: Str, label: Str) -> Kib? {

@@ -22,16 +22,16 @@ test "only running processes are listed" {
   expect processes().map(process => process.id.pid) == [10, 12]
 }
 
-test "a process is charged its share of RAM and of swap" {
-  write_proc_file(10, "smaps_rollup", rollup(775, swap_pss: 25))
-  expect proportional_kib(10) == 800
-  expect proportional_kib(11) is none
+test "both measures of a process's memory have its share of swap" {
+  write_proc_file(10, "smaps_rollup", rollup(775, swap_pss: 25, anonymous: 2000))
+  expect usage(10) == Usage { proportional_kib: 800, anonymous_kib: 2025 }
+  expect usage(11) is none
 }
 
 test "memory is found after the first thread has exited" {
   for thread in [10, 11] { io.make_folders("/proc/10/task/{thread}") }
   io.save("/proc/10/task/11/smaps_rollup", rollup(300))
-  expect proportional_kib(10) == 300
+  expect usage(10)?.proportional_kib == 300
 }
 
 test "the command line is found after the first thread has exited" {
@@ -47,10 +47,10 @@ test "a file that can't be understood or read isn't taken for a process that end
   write_proc_file(10, "stat", "10 (cut short) S 1")
   write_proc_file(10, "smaps_rollup", "Rss: 4 kB")
   expect processes() fails Malformed { pid: 10, .. }
-  expect proportional_kib(10) fails Malformed { pid: 10, .. }
+  expect usage(10) fails Malformed { pid: 10, .. }
 
   Fs.read.answer_next(:failed(:other))
-  expect proportional_kib(10) fails io.Error { reason: :other, .. }
+  expect usage(10) fails io.Error { reason: :other, .. }
 }
 
 test "page counts that are cut short are malformed" {

@@ -80,8 +80,8 @@ pub fn describe(member: Member) -> Text {
 }
 
 pub fn describe_stop(stop: Stop) -> Text {
-  victim = stop.verdict.victim
-  "{describe(victim)} at {size(victim.kib)} of {size(stop.total_kib)}: {stop.verdict.reason.explanation}"
+  verdict = stop.verdict
+  "{describe(verdict.victim)} at {size(verdict.kib())} of {size(stop.total_kib)}: {verdict.reason.explanation}"
 }
 
 // Rounds an amount for a person to read, as in "1.5 GiB".

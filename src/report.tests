@@ -1,4 +1,5 @@
 import ./helpers { process }
+import ./policy { Verdict }
 
 fn history_of(samples: [List<Member>]) -> History {
   var history = History()
@@ -52,4 +53,22 @@ test "the report admits to estimates and failed samples" {
   text = as_text(history, top: 10)
   expect text.contains("p2 *\n") and text.contains("\n* A process that couldn't be inspected")
   expect text.contains("1 sample failed")
+}
+
+test "a stop gives the amount that passed the limit, and the peak still gives the share" {
+  main = Member { ..process(2, :main, 30), anonymous_kib: 120 }
+  var history = history_of([[main, process(3, :kept, 100)]])
+  history.add_stop(Stop {
+    verdict: Verdict { victim: main, reason: each(:over_own_limit, :no_helper_left) },
+    total_kib: 130,
+  })
+
+  lines = as_text(history, top: 10).lines().map(line => copy line)
+  expect lines[3] == " 30    2  main  p2"
+  expect lines[5]
+    == if history.stops[0].verdict.reason is :over_own_limit {
+      "stopped p2 (pid 2) at 120.0 KiB of 130.0 KiB: it has passed its own limit"
+    } else {
+      "stopped p2 (pid 2) at 30.0 KiB of 130.0 KiB: no expendable helper remains"
+    }
 }

@@ -14,9 +14,15 @@ pub data Member {
   name: Text,
   role: Role,
   kib: Kib,
+  // Its anonymous memory in full, whoever shares it. It's 0 if that's hidden from this user.
+  anonymous_kib: Kib = 0,
   // Its proportional size is hidden from this user, so it's charged for every resident page.
   is_estimate: Bool = false,
 }
+
+// What counts toward a process's own limit. Stopping the helpers that it has forked would free none
+// of its anonymous memory, so that isn't divided with them.
+pub fn Member.own_kib(self) -> Kib { max(@kib, @anonymous_kib) }
 
 pub data Sample { members: List<Member> = [] }
 

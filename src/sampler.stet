@@ -58,6 +58,7 @@ pub fn Sampler.measure(edit self, main_pid: Int?) -> Sample {
       name: process.name,
       role,
       kib: charge.kib,
+      anonymous_kib: charge.anonymous_kib,
       is_estimate: charge.is_estimate,
     })
   }
@@ -72,11 +73,11 @@ fn Sampler.arguments_of(self, id: ProcessId) -> List<Text> {
   if shown.is_empty() and @command_lines.get(id) is some(earlier) { earlier } else { shown }
 }
 
-data Charge { kib: Kib, is_estimate: Bool = false }
+data Charge { kib: Kib, anonymous_kib: Kib = 0, is_estimate: Bool = false }
 
 fn Sampler.charge_for(self, process: Stat) -> Charge {
   if borrows_parents_memory(process) { return Charge { kib: 0 } }
-  measured = procfs.proportional_kib(process.id.pid) catch io.Error { reason: :denied, .. } {
+  measured = procfs.usage(process.id.pid) catch io.Error { reason: :denied, .. } {
     kib = Kib.of(process.resident_pages * @page_bytes / 1024)
       else fail Malformed { pid: process.id.pid, file: "stat" }
     return Charge { kib, is_estimate: true }
@@ -84,7 +85,8 @@ fn Sampler.charge_for(self, process: Stat) -> Charge {
 
   // A process that is exiting has no address space, but stays in the tree until its pages are
   // freed.
-  Charge { kib: measured else 0 }
+  usage = measured else return Charge { kib: 0 }
+  Charge { kib: usage.proportional_kib, anonymous_kib: usage.anonymous_kib }
 }
 
 // Processes are read one at a time, so one that lets go of shared pages after it was read leaves

@@ -80,6 +80,7 @@ test "a process that can't be inspected is charged for all of its resident pages
   var sampler = sampler_of_make()
   Fs.denied = ["/proc/11/smaps_rollup"]
   expect sampler.measure(11).members is [Member { kib: 1516, is_estimate: true, .. }]
+  expect sampler.measure(11).members[0].own_kib() == 1516
 }
 
 test "a vforked child is charged nothing, and a forked one its share" {

@@ -73,9 +73,17 @@ print("finished")
 def test_forks_do_not_hide_the_main_process_from_its_own_limit():
     # The second sample comes after the forks, when its share is a quarter of what it holds.
     script = "hold(120); [helper('twin') for _ in range(3)]; time.sleep(10); print('finished')"
-    options = "--hard 1G --main-limit 100M --interval 1s --grace 100ms"
+    options = "--hard 1G --main-limit 100M --interval 1s --grace 100ms --report r.json"
     output, errors = run(options, *python(script), code=124)
-    assert output == "" and "its own limit" in errors, errors
+    assert output == "", errors
+
+    # The message and both reports give the amount that passed the limit.
+    stop = json.load(open("r.json"))["stops"][0]
+    mib = stop["process"]["kib"] / 1024
+    assert stop["reason"] == "over_own_limit" and 120 <= mib < 140, stop
+    shown = re.findall(r"boss \(pid \d+\) at (\S+) MiB .*: it has passed its own limit", errors)
+    assert len(shown) == 2 and all(abs(float(amount) - mib) <= 0.1 for amount in shown), errors
+    assert 120 <= peak_of(errors)[0] < 160, errors
 
 
 def test_shared_memory_is_divided_for_the_main_limit():
