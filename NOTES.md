@@ -16,7 +16,7 @@ None.
 ## Other rules
 - If the shell left treecap a child, as with `2> >(tee log)`, or if it's a container's first process, it hands the run to a second copy of itself, which `ps` names `exe`. The first only passes on signals and the exit code.
 - A process is charged its Pss and its SwapPss, so being swapped out doesn't make a tree look smaller.
-- For its own limit alone, the main process uses the larger of that share and its Anonymous plus SwapPss, even where forked helpers share them. A stop for that limit gives that amount, in its message and in both reports (as `process.kib` in the JSON).
+- The main process's own limit is `--hard` unless `--main-limit` is given, lower or higher. For that limit alone, it uses the larger of its share and its Anonymous plus SwapPss, even where forked helpers share them. A stop for that limit gives that amount, in its message and in both reports (as `process.kib` in the JSON).
 - A process that this user can't inspect, such as a set-id one, is charged for all of its resident pages, and the report marks it. So two that share 100 MiB count as 200 MiB. A main process's own limit then goes by that charge.
 - A child that's still in its parent's address space, between vfork and exec, is charged nothing. A forked child can be mistaken for one only if it has its parent's exact page counts and an OOM score of 0, as with an `oom_score_adj` of -1000, or with under 0.1% of the RAM before Linux 5.9.
 - A process that ends while a sample is being taken is charged nothing in it, and one that shrinks is read again and charged the smaller amount.

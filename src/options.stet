@@ -32,7 +32,7 @@ pub data Options {
   hard: Amount,  // stop helpers while the tree uses more than this, such as 8G
   soft: Amount?,  // warn the tree when it uses more than this (80% of --hard by default)
   warn_signal: WarningSignal = :urg,  // the signal that warns
-  main_limit: Amount?,  // stop the main process if it alone uses more than this
+  main_limit: Amount?,  // stop the main process if it alone uses more than this (--hard by default)
   expend: List<Text>,  // helpers to give up first, in the order given, such as 'cc1*'
   keep: List<Text>,  // helpers that aren't expendable
   wait: Bool,  // let helpers run on after the main process, and wait for them
@@ -57,7 +57,7 @@ pub Options is cli.Cli {
 
 pub fn Options.config(self) -> Config {
   Config {
-    limits: Limits { hard: @hard.kib, main: @main_limit?.kib },
+    limits: Limits { hard: @hard.kib, main: @main_limit?.kib else @hard.kib },
     soft: @soft?.kib else (@hard.kib * 4 / 5),
     warning_signal: @warn_signal,
     interval: @interval,

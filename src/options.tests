@@ -9,7 +9,7 @@ fn parsed(line: Str) -> Options {
 
 test "the defaults are those in README.md" {
   expect parsed("--hard 1000K make").config() == Config {
-    limits: Limits { hard: 1000 },
+    limits: Limits { hard: 1000, main: 1000 },
     soft: 800,
     warning_signal: :urg,
     interval: 200ms,
@@ -28,6 +28,11 @@ test "each option reaches the watch" {
     grace: 7s,
     waits_for_helpers: true,
   }
+}
+
+test "the main process's own limit may be above the ceiling" {
+  expect parsed("--hard 1M --main-limit 2M make").config().limits
+    == Limits { hard: 1024, main: 2048 }
 }
 
 test "patterns keep their order" {

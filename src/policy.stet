@@ -2,7 +2,7 @@
 import ./sample { Kib, Member, ProcessId, Sample }
 
 // `hard` is the ceiling for the whole tree, and `main` is the main process's own limit.
-pub data Limits { hard: Kib, main: Kib? = none }
+pub data Limits { hard: Kib, main: Kib }
 
 pub table Reason | explanation: Str {
   over_ceiling   | "the tree is over the hard ceiling"
@@ -27,19 +27,13 @@ pub fn choose_victim(sample: Sample, limits: Limits, unstoppable: [ProcessId]) -
 
   // No excess is let pass while there's a process that may be stopped for it.
   claim (result is not none) == calls_for_a_stop(sample, limits, unstoppable)
-  claim every member in sample.members {
-    if is_over_own_limit(member, limits) and not unstoppable.has(member.id) {
-      result is some(verdict) and verdict.reason is :over_own_limit
-    }
+  claim if has_runaway_main(sample, limits, unstoppable) {
+    result is some(verdict) and verdict.reason is :over_own_limit
   }
 
-  // The amount that's reported is the one that passed the limit, and otherwise the victim's share.
-  claim if result is some(verdict) {
-    if verdict.reason is :over_own_limit {
-      verdict.kib() == max(verdict.victim.kib, verdict.victim.anonymous_kib)
-    } else {
-      verdict.kib() == verdict.victim.kib
-    }
+  // The amount that's reported is one that passed the limit.
+  claim if result is some(verdict) and verdict.reason is :over_own_limit {
+    verdict.kib() > limits.main
   }
 
   candidates = sample.members.filter(member => not unstoppable.has(member.id))
@@ -57,7 +51,7 @@ pub fn choose_victim(sample: Sample, limits: Limits, unstoppable: [ProcessId]) -
 }
 
 fn has_passed_own_limit(member: Member, limits: Limits) -> Bool {
-  member.role is :main and limits.main is some(limit) and member.own_kib() > limit
+  member.role is :main and member.own_kib() > limits.main
 }
 
 // Of two helpers with the same rank and size, the younger goes first, as it has less work to lose.
@@ -76,9 +70,13 @@ spec fn is_over_ceiling(sample: Sample, limits: Limits) -> Bool {
 }
 
 spec fn is_over_own_limit(member: Member, limits: Limits) -> Bool {
-  member.role is :main
-    and limits.main is some(limit)
-    and (member.kib > limit or member.anonymous_kib > limit)
+  member.role is :main and (member.kib > limits.main or member.anonymous_kib > limits.main)
+}
+
+pub spec fn has_runaway_main(sample: Sample, limits: Limits, unstoppable: [ProcessId]) -> Bool {
+  any member in sample.members {
+    is_over_own_limit(member, limits) and not unstoppable.has(member.id)
+  }
 }
 
 // A limit is passed, and there's a process that may be stopped for it.

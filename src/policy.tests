@@ -3,7 +3,7 @@ import ./helpers { id_of, process }
 // The victim's pid and the reason, under a hard ceiling of 100 KiB.
 fn chosen(
   members: List<Member>,
-  main_limit: Kib? = none,
+  main_limit: Kib = 1000,
   unstoppable: List<Int> = [],
 ) -> (Int, Reason)? {
   limits = Limits { hard: 100, main: main_limit }

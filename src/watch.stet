@@ -101,6 +101,13 @@ fn Watch.check(edit self, limits: Limits) {
       and policy.is_justified(stop.verdict, sample, limits, watch.unstoppable)
   }
 
+  // No helper is stopped in place of a main process that is over its own limit.
+  claim before Watch.stop(watch, stop) {
+    last Tree.measure returned :measured(sample)
+      and policy.has_runaway_main(sample, limits, watch.unstoppable)
+        == (stop.verdict.reason is :over_own_limit)
+  }
+
   // It takes two samples in a row that call for a stop, and they count toward only one.
   claim before Watch.stop(watch, _) {
     Tree.measure.calls.size == 2

@@ -3,9 +3,10 @@ import ./fake_tree { Actor, FakeTree, Temper }
 import ./helpers { process }
 import ./sample { Kib }
 
-// Its soft ceiling is out of reach, to keep warnings out of the tests of stopping.
+// The soft ceiling and the main process's own limit are out of reach, to keep them out of the tests
+// of the hard ceiling.
 const usual = Config {
-  limits: Limits { hard: 100 },
+  limits: Limits { hard: 100, main: 1 << 40 },
   soft: 1 << 40,
   warning_signal: :urg,
   interval: 250ms,
@@ -243,6 +244,34 @@ test "a whole run matches a simple model, and leaves behind only the unstoppable
   left = Tree.sample().members.map(member => member.id.pid)
   for at, helper in helpers { expect left.has(at + 3) != helper.is_mortal() }
   expect not left.has(2)
+}
+
+type Stream = List<(Small, Rank, Bool)> where 1 <= it.size <= 4
+
+test "no stream of helpers shields a main process that stays over its own limit" (stream: Stream) {
+  sim.set_max_delay(0ms)
+  Tree.actors = [main_using([90, 90, 101])]
+
+  // One is born every half second, and lives for a second.
+  for at in 0..20 {
+    (kib, rank, is_deaf) = stream[at % stream.size]
+    Tree.actors.push(Actor {
+      pid: at + 3,
+      role: :expendable(rank),
+      sizes: [kib],
+      birth: 500ms * at,
+      lifetime: 500ms * at + 1s,
+      temper: if is_deaf { :deaf } else { :obedient },
+    })
+  }
+
+  history = run(Config { ..usual, limits: Limits { hard: 100, main: 100 } })
+  stop = history.stops.first_where(stop => stop.verdict.victim.role is :main)
+  expect stop?.verdict.reason == :over_own_limit
+
+  // It has to wait only for the stop that's under way when it passes the limit.
+  at = Tree.signals.find((2, :terminate)) else panic("it was stopped")
+  expect 2s <= Tree.signal_times[at] <= 3s + usual.interval
 }
 
 type Seconds = Int where 0 <= it <= 8

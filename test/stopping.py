@@ -48,8 +48,9 @@ def test_a_kept_helper_is_passed_over():
 
 def test_the_main_process_goes_last():
     script = "helper('small', 10); helper('large', 20); hold(210); time.sleep(60)"
-    _, errors = run(OPTIONS, *python(script), code=124)
+    _, errors = run(OPTIONS + " --main-limit 1G", *python(script), code=124)
     assert stopped(errors) == ["large", "small", "boss"], errors
+    assert "no expendable helper remains" in errors, errors
 
 
 def test_the_main_process_goes_at_its_own_limit():
