@@ -1,10 +1,28 @@
 #!/usr/bin/env python3
 """What becomes of real helpers that outlive the main process."""
+import json
 import os
+import re
 
 from harness import PATIENCE, finish, is_running, peak_of, python, run, run_tests, start
 
 OPTIONS = "--hard 200M --interval 10ms"
+
+
+def stops_in_both_reports(errors):
+    """Checks that the two reports list the same leftovers, and returns their (name, pid)s."""
+    stops = json.load(open("r.json"))["stops"]
+    assert all(stop["reason"] == "outlived_main" for stop in stops), stops
+    listed = [(stop["process"]["name"], str(stop["process"]["pid"])) for stop in stops]
+    line = r"^stopped (\S+) \(pid (\d+)\) at .*: it has outlived the main process$"
+    assert re.findall(line, errors, re.MULTILINE) == listed, errors
+    return listed
+
+
+def test_a_leftover_that_is_stopped_is_in_both_reports():
+    options = "--hard 100M --grace 1s --report r.json"
+    output, errors = run(options, "sh", "-c", "sleep 30 & echo $!; sleep 0.01 & exit 3", code=3)
+    assert stops_in_both_reports(errors) == [("sleep", output.strip())], errors
 
 
 def test_a_helper_that_is_about_to_finish_may():
@@ -24,8 +42,10 @@ def start_heir(*_): print(helper("heir"), flush=True); os._exit(0)
 print(helper("daemon", on_term=start_heir), helper("deaf", on_term=signal.SIG_IGN))
 sys.exit(3)
 """
-    output, errors = run(OPTIONS + " --grace 1s", *python(script), code=3)
-    assert errors.count("it has outlived the main process") == 2, errors
+    output, errors = run(OPTIONS + " --grace 1s --report r.json", *python(script), code=3)
+
+    # Samples show the heir while the deaf helper has its grace period.
+    assert stops_in_both_reports(errors) == list(zip(["daemon", "deaf", "heir"], output.split()))
     assert [is_running(pid) for pid in output.split()] == [False] * 3, output
 
 
