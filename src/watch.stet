@@ -46,6 +46,13 @@ pub fn run(config: Config) -> History {
   claim before Tree.signal(id, _) { was_sampled(id) }
   claim before Tree.warn(id, _) { was_sampled(id) }
 
+  // The stops that are reported are of just those processes that the signals reached.
+  claim every Tree.signal(id, _) returned answer {
+    if answer is :sent { is_listed(id, result.stops) }
+  }
+
+  claim every stop in result.stops { Tree.signal(stop.verdict.victim.id) returned :sent }
+
   // The peak is the largest of all the samples, whatever they were taken for.
   claim is_peak_so_far(result.peak, Sample {})
 
@@ -393,6 +400,10 @@ fn Watch.warn(self, sample: Sample) {
 
 spec fn was_sampled(id: ProcessId) -> Bool {
   any Tree.measure() returned :measured(sample) { sample.members.any(member => member.id == id) }
+}
+
+spec fn is_listed(id: ProcessId, stops: [Stop]) -> Bool {
+  any stop in stops { stop.verdict.victim.id == id }
 }
 
 spec fn has_ended(id: ProcessId) -> Bool {

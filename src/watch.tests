@@ -334,3 +334,30 @@ test "leftovers that hand on their work have one whole grace period between them
     expect Tree.signal_times.all(time => time >= 6s)
   }
 }
+
+test "each process that a sample showed and a signal reached is reported once, as it was sampled" (
+  leftovers: Leftovers,
+  details: [(Seconds, Small); 4],
+  samples_fail_from: Seconds?,
+) with Tree = tree_with(leftovers, samples_fail_from) {
+  for at, edit helper in Tree.actors[1..] {
+    (birth, kib) = details[at]
+    helper.birth = 500ms * birth
+    helper.lifetime *= 5
+    helper.sizes = [kib * 2]
+  }
+
+  stops = run(usual).stops
+  samples = Tree.measure.calls.filter_map(call => {
+    if call.result is :measured(sample) { copy sample } else { none }
+  })
+
+  shown = Set.of(samples.flat_map(sample => sample.members.map(member => member.id.pid)))
+  signaled = Set.of(Tree.signals.map(((pid, _)) => pid)).keys()
+  expect stops.map(stop => stop.verdict.victim.id.pid) == signaled.filter(pid => shown.has(pid))
+  for stop in stops {
+    expect samples.any(sample => {
+      sample.members.has(stop.verdict.victim) and sample.total_kib() == stop.total_kib
+    })
+  }
+}
