@@ -30,6 +30,7 @@ None.
 - The warning goes to the whole tree. It's SIGURG by default, which a process that doesn't expect it ignores.
 - After a warning, the tree has to fall below nine tenths of the soft ceiling before it's warned again.
 - Helpers that outlive the main process, kept ones included, are stopped unless `--wait` is given. They get one grace period to finish before they're all stopped together. Any that samples miss, or that start after that, get SIGKILL alone. treecap says so if one can't be stopped.
+- Each leftover that a sample showed and a signal then reached is in both reports once, after the other stops, as `outlived_main`. It has its share and the whole tree's total from the last sample before that signal. One that finishes by itself isn't listed, and those that no sample showed are only announced. None of them changes the exit code.
 - `--wait` gives way to that if the main process was stopped, if treecap was sent SIGTERM, SIGINT, SIGHUP or SIGQUIT, or if the kept helpers pass the hard ceiling by themselves in two samples in a row.
 - Those four signals, SIGUSR1 and SIGUSR2 are passed on to the main process. SIGINT and SIGQUIT aren't while it's in a terminal's foreground, since the terminal sends them itself. That goes for one from `kill` too.
 - If treecap is sent SIGKILL, only the main process dies with it.

@@ -31,6 +31,8 @@ fn share_of(member: Member) -> Share {
 fn report_on(history: History, exit_code: u8) -> Report {
   claim result.peak_kib == history.peak.members.sum(member => member.kib)
   claim result.shares.sum(share => share.kib) == result.peak_kib
+  claim result.stops.map(stop => (stop.process.pid, stop.reason))
+    == history.stops.map(stop => (stop.verdict.victim.id.pid, stop.verdict.reason))
 
   Report {
     exit_code,

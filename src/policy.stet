@@ -8,6 +8,7 @@ pub table Reason | explanation: Str {
   over_ceiling   | "the tree is over the hard ceiling"
   no_helper_left | "no expendable helper remains"
   over_own_limit | "it has passed its own limit"
+  outlived_main  | "it has outlived the main process"
 }
 
 pub data Verdict { victim: Member, reason: Reason }
@@ -90,7 +91,7 @@ pub spec fn calls_for_a_stop(sample: Sample, limits: Limits, unstoppable: [Proce
   }
 }
 
-// What the specification asks of every stop.
+// What the specification asks of every stop for a limit.
 pub spec fn is_justified(
   verdict: Verdict,
   sample: Sample,
@@ -99,6 +100,7 @@ pub spec fn is_justified(
 ) -> Bool {
   victim = verdict.victim
   sample.members.has(victim) and match verdict.reason {
+    :outlived_main => false  // No sample calls for that.
     :over_own_limit => is_over_own_limit(victim, limits)
     :no_helper_left => victim.role is :main
       and is_over_ceiling(sample, limits)

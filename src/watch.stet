@@ -1,6 +1,6 @@
 // The loop that samples the tree and acts on what it finds.
 import ./history { History, Stop }
-import ./policy { Limits }
+import ./policy { Limits, Verdict }
 import ./report
 import ./sample { Kib, Member, ProcessId, Sample }
 import ./tree { Force, Tree }
@@ -27,6 +27,7 @@ type Watch {
   history: History,
   alarm: Alarm,
   unstoppable: List<ProcessId> = [],
+  latest: Sample = Sample {},  // the last sample that didn't fail
 }
 
 // Watches the tree until its run is over.
@@ -47,11 +48,7 @@ pub fn run(config: Config) -> History {
   claim before Tree.warn(id, _) { was_sampled(id) }
 
   // The stops that are reported are of just those processes that the signals reached.
-  claim every Tree.signal(id, _) returned answer {
-    if answer is :sent { is_listed(id, result.stops) }
-  }
-
-  claim every stop in result.stops { Tree.signal(stop.verdict.victim.id) returned :sent }
+  claim lists_just_the_signaled(result.stops, [])
 
   // The peak is the largest of all the samples, whatever they were taken for.
   claim is_peak_so_far(result.peak, Sample {})
@@ -89,6 +86,8 @@ fn Watch.enforce(edit self, limits: Limits) {
   }
 
   claim is_peak_so_far(@history.peak, old @history.peak)
+  claim is_sampled_since(@latest, old @latest)
+  claim lists_just_the_signaled(@history.stops, old @history.stops)
   claim never uses Watch.give_up_on except [Watch.stop]
   claim never uses Tree.signal except [Watch.check]
   claim never uses Tree.pause except [Watch.check]
@@ -141,6 +140,9 @@ fn Watch.check(edit self, limits: Limits) {
 
   claim every id in @unstoppable { (old @unstoppable).has(id) or was_given_up_on(id) }
   claim @config == old @config
+  claim is_peak_so_far(@history.peak, old @history.peak)
+  claim is_sampled_since(@latest, old @latest)
+  claim lists_just_the_signaled(@history.stops, old @history.stops)
   claim never uses Tree.signal except [Watch.stop]
 
   // Processes are read one at a time, so a sample can add up sizes that were never held together.
@@ -183,6 +185,9 @@ fn Watch.has_only_the_unstoppable(self, sample: Sample) -> Bool {
 
 fn Watch.stop(edit self, stop: Stop) {
   claim before Tree.signal(id, _) { id == stop.verdict.victim.id }
+  claim is_peak_so_far(@history.peak, old @history.peak)
+  claim is_sampled_since(@latest, old @latest)
+  claim lists_just_the_signaled(@history.stops, old @history.stops)
 
   // It doesn't just wait for the victim to end.
   claim before Tree.pause(_) { Tree.signal(stop.verdict.victim.id, :terminate) called }
@@ -209,21 +214,64 @@ fn Watch.stop(edit self, stop: Stop) {
 // Stops the helpers that have outlived the main process, since they'd run on with no ceiling.
 fn Watch.stop_leftovers(edit self) {
   claim is_peak_so_far(@history.peak, old @history.peak)
+  claim lists_just_the_signaled(@history.stops, old @history.stops)
 
   @let_leftovers_finish()
-  leftovers = @find_leftovers()
-  asked = @send_to_each(leftovers.members, :terminate)
-  for helper in asked {
-    Tree.announce("stopping {report.describe(helper)}: it has outlived the main process")
+  sample = @find_leftovers()
+  leftovers = @leftovers_in(sample)
+  asked = @send_to_each(leftovers, :terminate)
+  @record_leftovers(asked, sample)
+  @kill_after_grace(asked, leftovers.sum(helper => helper.kib))
+  @kill_latecomers()
+}
+
+// Kills the leftovers that got no SIGTERM although a sample has shown them, such as one that
+// another started as it ended. A process stays in the samples until it ends, so the latest has them
+// all. One that refuses the signal is left to `kill_the_rest`.
+fn Watch.kill_latecomers(edit self) {
+  claim lists_just_the_signaled(@history.stops, old @history.stops)
+
+  var killed = List<Member>()
+  for helper in @leftovers_in(@latest) {
+    invariant every Tree.signal(id, _) returned answer {
+      if answer is :sent { killed.any(target => target.id == id) }
+    }
+
+    if Tree.signal(helper.id, :kill) is :sent { killed.push(helper) }
   }
 
-  @kill_after_grace(asked, leftovers.total_kib())
+  @record_leftovers(killed, @latest)
+  prove every target in killed { is_listed(target.id, @history.stops) }
+}
+
+// The helpers that no stop has dealt with yet.
+fn Watch.leftovers_in(self, sample: Sample) -> List<Member> {
+  stopped = Set.of(@history.stops.map(stop => stop.verdict.victim.id))
+  sample.members.filter(member => {
+    member.role is not :main and not stopped.has(member.id) and not @unstoppable.has(member.id)
+  })
+}
+
+fn Watch.record_leftovers(edit self, helpers: [Member], sample: Sample) {
+  claim every stop in old @history.stops { @history.stops.has(stop) }
+  claim every helper in helpers { is_listed(helper.id, @history.stops) }
+  claim every stop in @history.stops {
+    (old @history.stops).has(stop) or helpers.has(stop.verdict.victim)
+  }
+
+  total_kib = sample.total_kib()
+  for helper in helpers {
+    verdict = Verdict { victim: helper, reason: :outlived_main }
+    Tree.announce("stopping {report.describe(helper)}: {verdict.reason.explanation}")
+    @history.add_stop(Stop { verdict, total_kib })
+  }
 }
 
 // Some are about to finish, as a `tee` is that's writing the last of the output. They get one grace
 // period, as long as they stay under the ceiling.
 fn Watch.let_leftovers_finish(edit self) {
   claim is_peak_so_far(@history.peak, old @history.peak)
+  claim is_sampled_since(@latest, old @latest)
 
   started = Clock.monotonic()
   while Clock.monotonic() - started < @config.grace and Tree.has_orphans() {
@@ -259,13 +307,17 @@ fn kill_the_rest(unstoppable: [ProcessId]) {
   }
 }
 
-// A sample misses both a process that forks and exits during it and the child, so an empty one is
-// checked by another.
+// Returns a sample that has leftovers, or else an empty one. A sample misses both a process that
+// forks and exits during it and the child, so one that has none is checked by another.
 fn Watch.find_leftovers(edit self) -> Sample {
+  claim is_sampled_since(result, Sample {})
+  claim is_peak_so_far(@history.peak, old @history.peak)
+  claim is_sampled_since(@latest, old @latest)
+  claim @history.stops == old @history.stops
+
   for _ in 0..2 {
     sample = @measure() else continue
-    members = sample.members.filter(member => not @unstoppable.has(member.id))
-    if not members.is_empty() { return Sample { members } }
+    if not @leftovers_in(sample).is_empty() { return sample }
   }
 
   Sample {}
@@ -276,6 +328,10 @@ fn Watch.kill_after_grace(edit self, targets: [Member], total_kib: Int) {
   claim before Tree.signal(id, _) { targets.any(target => target.id == id) }
 
   claim every target in targets { has_ended(target.id) or was_given_up_on(target.id) }
+  claim every Tree.signal(id, _) returned _ { targets.any(target => target.id == id) }
+  claim @history.stops == old @history.stops
+  claim is_peak_so_far(@history.peak, old @history.peak)
+  claim is_sampled_since(@latest, old @latest)
 
   // A grace period mustn't be the time in which the machine freezes. So it ends early if the tree
   // grows by another tenth of the ceiling.
@@ -315,6 +371,7 @@ fn Watch.wait_for(
   max_kib: Int? = none,
 ) -> List<Member> {
   claim is_peak_so_far(@history.peak, old @history.peak)
+  claim is_sampled_since(@latest, old @latest)
   claim every survivor in result { targets.has(survivor) and is_in_every_sample(survivor.id) }
   claim every target in targets { result.has(target) or has_ended(target.id) }
   claim if max_kib is none { result.is_empty() or has_clock_advanced_by(timeout) }
@@ -339,6 +396,10 @@ fn Watch.wait_for(
 // Returns the targets that the signal reached.
 fn Watch.send_to_each(edit self, targets: [Member], force: Force) -> List<Member> {
   claim before Tree.signal(id, _) { targets.any(target => target.id == id) }
+  claim every Tree.signal(id, _) returned answer {
+    if answer is :sent { result.any(target => target.id == id) }
+  }
+
   claim every target in result {
     targets.has(target) and Tree.signal(target.id, force) returned :sent
   }
@@ -372,6 +433,7 @@ fn Watch.measure(edit self) -> Sample? {
   problem = match Tree.measure() {
     :measured(sample) => {
       @history.add_sample(sample, Clock.monotonic() - @started)
+      @latest = sample
       if @alarm.observe(sample.total_kib()) { @warn(sample) }
       return sample
     }
@@ -404,6 +466,21 @@ spec fn was_sampled(id: ProcessId) -> Bool {
 
 spec fn is_listed(id: ProcessId, stops: [Stop]) -> Bool {
   any stop in stops { stop.verdict.victim.id == id }
+}
+
+// Besides the `earlier` stops, there's one for each process that a signal has reached since.
+spec fn lists_just_the_signaled(stops: [Stop], earlier: [Stop]) -> Bool {
+  (every stop in earlier { stops.has(stop) })
+    and (every stop in stops {
+      earlier.has(stop) or Tree.signal(stop.verdict.victim.id) returned :sent
+    })
+    and every Tree.signal(id, _) returned answer {
+      if answer is :sent { is_listed(id, stops) }
+    }
+}
+
+spec fn is_sampled_since(sample: Sample, earlier: Sample) -> Bool {
+  sample == earlier or Tree.measure returned :measured(sample)
 }
 
 spec fn has_ended(id: ProcessId) -> Bool {

@@ -1,6 +1,7 @@
 import sim
 import ./fake_tree { Actor, FakeTree, Temper }
 import ./helpers { process }
+import ./policy { Reason }
 import ./sample { Kib }
 
 // The soft ceiling and the main process's own limit are out of reach, to keep them out of the tests
@@ -17,6 +18,11 @@ with Tree = FakeTree { actors: [] }
 
 // The main process is process 2, and runs for 20 s unless it's stopped.
 fn main_using(sizes: List<Kib>) -> Actor { Actor { pid: 2, role: :main, sizes, lifetime: 20s } }
+
+// Each stop's pid, its reason and the tree's total.
+fn stops_of(history: History) -> List<(Int, Reason, Int)> {
+  history.stops.map(stop => (stop.verdict.victim.id.pid, stop.verdict.reason, stop.total_kib))
+}
 
 // Queues a sample that has only the main process, whatever the tree really holds.
 fn read_main_as(kib: Kib) {
@@ -144,8 +150,39 @@ test "helpers that outlive the main process get time to finish, and are then sto
     Actor { pid: 5, sizes: [10], temper: :deaf },
   ]
 
-  expect run(usual).stops.is_empty()
+  expect stops_of(run(usual)) == [(4, :outlived_main, 20), (5, :outlived_main, 20)]
   expect Tree.signals == [(4, :terminate), (5, :terminate), (5, :kill)]
+}
+
+test "a leftover comes after the other stops, with a total that has the unstoppable in it" {
+  Tree.actors = [
+    main_using([10]),
+    Actor { pid: 3, sizes: [80], temper: :privileged },
+    Actor { pid: 4, sizes: [20] },
+    Actor { pid: 5, sizes: [5], role: :kept },
+  ]
+
+  history = run(usual)
+  expect stops_of(history) == [(4, :over_ceiling, 115), (5, :outlived_main, 85)]
+  expect not history.was_main_stopped()
+}
+
+test "a leftover that starts during the stop is reported only if a sample shows it" {
+  is_elusive = each(false, true)
+  Tree.actors = [
+    main_using([10]),
+    Actor { pid: 3, sizes: [10], temper: :deaf },
+    Actor { pid: 4, sizes: [30], birth: 23s, is_elusive },
+  ]
+
+  stops = stops_of(run(usual))
+  expect Tree.signals == [(3, :terminate), (3, :kill), (4, :kill)]
+  expect stops[0] == (3, :outlived_main, 10)
+  if is_elusive {
+    expect stops.size == 1 and Tree.announcements.last() == "killing the helpers that remain"
+  } else {
+    expect stops[1..] == [(4, :outlived_main, 30)]
+  }
 }
 
 const waiting = Config { ..usual, waits_for_helpers: true }
@@ -239,8 +276,15 @@ test "a whole run matches a simple model, and leaves behind only the unstoppable
     })
   }
 
-  expect run(usual).stops.map(stop => stop.verdict.victim.id.pid)
-    == model_victims(main_kib * 2, helpers)
+  victims = model_victims(main_kib * 2, helpers)
+  var expected = victims.map(pid => (pid, false))
+  for at, helper in helpers {
+    if helper.temper is not :privileged and not victims.has(at + 3) {
+      expected.push((at + 3, true))
+    }
+  }
+
+  expect stops_of(run(usual)).map(((pid, reason, _)) => (pid, reason is :outlived_main)) == expected
   left = Tree.sample().members.map(member => member.id.pid)
   for at, helper in helpers { expect left.has(at + 3) != helper.is_mortal() }
   expect not left.has(2)

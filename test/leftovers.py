@@ -46,6 +46,7 @@ sys.exit(3)
 
     # Samples show the heir while the deaf helper has its grace period.
     assert stops_in_both_reports(errors) == list(zip(["daemon", "deaf", "heir"], output.split()))
+    assert errors.count("treecap: stopping") == 3, errors
     assert [is_running(pid) for pid in output.split()] == [False] * 3, output
 
 
@@ -70,9 +71,10 @@ def test_wait_lasts_for_a_helper_that_keeps_forking_and_exiting():
 
 def test_a_thousand_helpers_are_all_counted_and_stopped():
     script = "for i in $(seq 1000); do sleep 99 & echo $!; done"
-    output, errors = run("--hard 4G --grace 0s --top 2000", "sh", "-c", script)
+    output, errors = run("--hard 4G --grace 0s --top 2000 --report r.json", "sh", "-c", script)
     assert not any(is_running(pid) for pid in output.split())
-    assert errors.count("it has outlived the main process") == 1000
+    assert errors.count("treecap: stopping") == 1000
+    assert sorted(pid for _, pid in stops_in_both_reports(errors)) == sorted(output.split())
     peak_of(errors)
 
 

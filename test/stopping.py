@@ -157,7 +157,8 @@ if os.fork() == 0:
 os.wait()
 """
     _, errors = run(OPTIONS + " --grace 0s --keep *ctypes*", *python(script), code=124)
-    assert stopped(errors) == ["boss"], errors
+    assert stopped(errors) == ["boss", "precious"], errors
+    assert errors.endswith("it has outlived the main process\n"), errors
 
 
 def test_a_suspended_helper_gets_to_clean_up():
