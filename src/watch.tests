@@ -167,6 +167,17 @@ test "a leftover comes after the other stops, with a total that has the unstoppa
   expect not history.was_main_stopped()
 }
 
+test "a process that can't be stopped doesn't cost a leftover its grace period" {
+  Tree.actors = [
+    main_using([10]),
+    Actor { pid: 3, sizes: [200], temper: :privileged },
+    Actor { pid: 4, sizes: [5], role: :kept, temper: :slow },
+  ]
+
+  _ = run(usual)
+  expect Tree.signals == [(2, :terminate), (4, :terminate)]
+}
+
 test "a leftover that starts during the stop is reported only if a sample shows it" {
   is_elusive = each(false, true)
   Tree.actors = [
