@@ -273,13 +273,10 @@ fn model_victims(main_kib: Int, helpers: [Helper]) -> List<Int> {
   victims
 }
 
-test "a whole run matches a simple model, and leaves behind only the unstoppable" (
-  main_kib: Small,
-  helpers: Helpers,
-) {
-  Tree.actors = [Actor { ..main_using([main_kib * 2]), lifetime: 2m }]
+fn steady_tree(main_kib: Kib, helpers: [Helper]) -> FakeTree {
+  var actors: List<Actor> = [Actor { ..main_using([main_kib]), lifetime: 2m }]
   for at, helper in helpers {
-    Tree.actors.push(Actor {
+    actors.push(Actor {
       pid: at + 3,
       role: if helper.rank is some(rank) { :expendable(rank) } else { :kept },
       sizes: [helper.kib],
@@ -287,6 +284,27 @@ test "a whole run matches a simple model, and leaves behind only the unstoppable
     })
   }
 
+  FakeTree { actors }
+}
+
+test "in a tree that doesn't grow, SIGKILL comes a whole grace period after SIGTERM" (
+  main_kib: Small,
+  helpers: Helpers,
+) with Tree = steady_tree(main_kib * 2, helpers) {
+  Tree.actors.push(Actor { pid: 99, sizes: [each(0, 200)], temper: :privileged })
+  _ = run(usual)
+  for at, (pid, force) in Tree.signals {
+    asked_at = Tree.signals.find((pid, :terminate)) else panic("SIGTERM comes first")
+    if force is :kill {
+      expect Tree.signal_times[at] - Tree.signal_times[asked_at] >= usual.grace
+    }
+  }
+}
+
+test "a whole run matches a simple model, and leaves behind only the unstoppable" (
+  main_kib: Small,
+  helpers: Helpers,
+) with Tree = steady_tree(main_kib * 2, helpers) {
   victims = model_victims(main_kib * 2, helpers)
   var expected = victims.map(pid => (pid, false))
   for at, helper in helpers {
