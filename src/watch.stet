@@ -218,10 +218,9 @@ fn Watch.stop_leftovers(edit self) {
 
   @let_leftovers_finish()
   sample = @find_leftovers()
-  leftovers = @leftovers_in(sample)
-  asked = @send_to_each(leftovers, :terminate)
+  asked = @send_to_each(@leftovers_in(sample), :terminate)
   @record_leftovers(asked, sample)
-  @kill_after_grace(asked, leftovers.sum(helper => helper.kib))
+  @kill_after_grace(asked, sample.total_kib())
   @kill_latecomers()
 }
 

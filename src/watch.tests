@@ -291,6 +291,7 @@ test "in a tree that doesn't grow, SIGKILL comes a whole grace period after SIGT
   main_kib: Small,
   helpers: Helpers,
 ) with Tree = steady_tree(main_kib * 2, helpers) {
+  sim.set_max_delay(0ms)
   Tree.actors.push(Actor { pid: 99, sizes: [each(0, 200)], temper: :privileged })
   _ = run(usual)
   for at, (pid, force) in Tree.signals {
