@@ -60,6 +60,11 @@ fn run_watched(options: Options, signals: SignalQueue) -> (History, Ending?) {
   // A machine that can't be sampled is refused before the command starts.
   claim before start_job(_) { Sampler.new returned _ }
 
+  // The sampler has the user's patterns, in their order.
+  claim before Sampler.new(_, _, ranking) {
+    ranking.keep == options.keep and ranking.expend == options.expend
+  }
+
   // The watch has the user's limits, and the main process always has one of its own.
   claim before watch.run(config) {
     config.limits.hard == options.hard.kib

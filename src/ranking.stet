@@ -7,7 +7,14 @@ pub data Ranking { expend: List<Text> = [], keep: List<Text> = [] }
 
 // `name` is the one that Linux keeps for the process, and `arguments` begins with its program.
 pub fn Ranking.role_of(self, name: Str, arguments: [Text]) -> Role {
+  // A helper is kept if any pattern says so, and otherwise has the rank of the first that fits it.
+  claim (result is :kept) == @keep.any(pattern => fits(pattern, name, arguments))
   claim result is not :main
+  claim if result is :expendable(rank) {
+    rank <= @expend.size
+      and (rank == @expend.size or fits(@expend[rank], name, arguments))
+      and every earlier in 0..rank { not fits(@expend[earlier], name, arguments) }
+  }
 
   labels = labels_of(name, arguments)
   if @keep.any(pattern => matches(pattern, labels)) { return :kept }
@@ -23,4 +30,12 @@ fn labels_of(name: Str, arguments: [Text]) -> List<Text> {
 
 fn matches(pattern: Str, labels: [Text]) -> Bool {
   labels.any(label => glob.matches_wildcard(pattern, label))
+}
+
+// The pattern matches the whole of the name, the program's file name or the command line.
+spec fn fits(pattern: Str, name: Str, arguments: [Text]) -> Bool {
+  glob.matches_wildcard(pattern, name)
+    or (arguments.first() is some(program)
+      and (glob.matches_wildcard(pattern, program.cut_last('/').1 else program)
+        or glob.matches_wildcard(pattern, arguments.join(" "))))
 }

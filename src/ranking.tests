@@ -17,3 +17,42 @@ test "a pattern can match the program's file name or the command line" {
 }
 
 test "keeping wins over any rank" { expect ranking.role_of("ccache", ["ccache"]) == :kept }
+
+test "every --keep pattern counts" {
+  keeping = Ranking { expend: ["*"], keep: ["*small.py*", "*big.py*"] }
+  expect keeping.role_of("python3", ["python3", each("small.py", "big.py")]) == :kept
+}
+
+// Patterns for `/usr/bin/python3 tools/lint.py -v`, which has named itself `worker`.
+table Pattern  | text: Str                           | fits_it: Bool = false {
+  whole_name   | "worker"                            | true
+  any_letter   | "w?rker"                            | true
+  file_name    | "python3"                           | true
+  command_line | "/usr/bin/python3 tools/lint.py -v" | true
+  within_line  | "*lint.py*"                         | true
+  part_of_name | "work"
+  other_case   | "Worker"
+  program_path | "/usr/bin/python3"
+  end_of_path  | "bin/python3"
+  one_argument | "tools/lint.py"
+  last_of_line | "lint.py -v"
+  empty        | ""
+}
+
+test "any lists of patterns give the role that README.md describes" (
+  expend: List<Pattern>,
+  keep: List<Pattern>,
+) {
+  drawn = Ranking {
+    expend: expend.map(pattern => copy pattern.text),
+    keep: keep.map(pattern => copy pattern.text),
+  }
+
+  var expected: Role = :expendable(expend.size)
+  for rank, pattern in reverse expend {
+    if pattern.fits_it { expected = :expendable(rank) }
+  }
+
+  if keep.count(pattern => pattern.fits_it) > 0 { expected = :kept }
+  expect drawn.role_of("worker", ["/usr/bin/python3", "tools/lint.py", "-v"]) == expected
+}

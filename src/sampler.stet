@@ -21,6 +21,8 @@ pub ForeignProc is Shown {
 
 // Fails if /proc can't be listed, or doesn't give proportional sizes.
 pub fn Sampler.new(own_pid: Int, page_bytes: Int, take ranking: Ranking) -> Sampler {
+  claim if succeeds { result.ranking == old ranking }
+
   if procfs.own_pid() != own_pid { fail ForeignProc {} }
   _ = io.read("/proc/{own_pid}/smaps_rollup")
   _ = procfs.processes()
@@ -37,6 +39,17 @@ pub fn Sampler.measure(edit self, main_pid: Int?) -> Sample {
 
   claim if succeeds {
     every member in result.members { (member.role is :main) == (member.id.pid == main_pid) }
+  }
+
+  // Every other role is the one that the user's ranking gives.
+  claim @ranking == old @ranking
+  claim if succeeds {
+    every member in result.members {
+      member.role is :main
+        or any Sampler.arguments_of(_, id) returned arguments {
+          id == member.id and member.role == @ranking.role_of(member.name, arguments)
+        }
+    }
   }
 
   processes = @lineage.find_members(procfs.processes())

@@ -46,6 +46,16 @@ def test_a_kept_helper_is_passed_over():
     assert stopped(run(OPTIONS + " --keep large", *python(THREE_HELPERS))[1]) == ["medium"]
 
 
+def test_a_second_keep_pattern_is_heeded():
+    with open("small.py", "w") as small, open("big.py", "w") as big, open("run.sh", "w") as shell:
+        small.write("import time; time.sleep(60)")
+        big.write("import time; held = b'x' * (150 << 20); time.sleep(60)")
+        shell.write("python3 small.py &\npython3 big.py\necho carried on\n")
+    options = "--hard 100M --grace 100ms --keep *small.py* --keep *big.py*"
+    output, errors = run(options, "sh", "run.sh", code=124)
+    assert output == "" and stopped(errors)[0] == "sh" and "no expendable helper" in errors, errors
+
+
 def test_the_main_process_goes_last():
     script = "helper('small', 10); helper('large', 20); hold(210); time.sleep(60)"
     _, errors = run(OPTIONS + " --main-limit 1G", *python(script), code=124)
