@@ -42,6 +42,26 @@ test "a helper's role comes from the ranking, and the main process's never does"
   expect sampler.measure(11).members.map(member => member.role) == [:main, :kept]
 }
 
+table Argument | text: Str {
+  empty        | ""
+  word         | "x.c"
+  spaced       | " a b "
+  path         | "/src/é"
+}
+
+test "a pattern sees the whole of a helper's command line, as it was given" (
+  drawn: List<Argument>,
+) {
+  var arguments = List<Text>.filled(each(1, 2000), "/bin/cc1")
+  for argument in drawn { arguments.push(argument.text) }
+  var sampler = sampler_of_make()
+  sampler.ranking = Ranking { keep: [arguments.join(" ")] }
+  for pid in [12, 13] { add_process(pid, "helper", parent: 11, pss: 200) }
+  write_proc_file(12, "cmdline", arguments.join("\0") + "\0")
+  write_proc_file(13, "cmdline", arguments.join("\0") + "\0\0")  // One more, which is empty.
+  expect sampler.measure(11).members.map(member => member.role) == [:main, :kept, :expendable(0)]
+}
+
 test "a kept helper is still kept while it calls exec, when it has no command line" {
   var sampler = sampler_of_make()
   add_process(12, "cc1", parent: 11, pss: 200)
