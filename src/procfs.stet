@@ -56,7 +56,7 @@ pub fn own_pid() -> Int? { io.read("/proc/self/stat").cut(' ').0.to_int() }
 
 // Returns a process's command line, which is empty while it calls exec or exits.
 pub fn arguments(pid: Int) -> List<Text> {
-  line = read_from_any_thread(pid, "cmdline") else return []
+  line = read_from_any_thread(pid, :cmdline) else return []
   line.utf8_lossy().trim_suffix("\0").split('\0').map(argument => copy argument)
 }
 
@@ -69,7 +69,7 @@ pub data Usage {
 // Returns none if the process has let go of its memory. Fails with :denied if this user may not
 // inspect it.
 pub fn usage(pid: Int) -> Usage? {
-  rollup = try read_from_any_thread(pid, "smaps_rollup")
+  rollup = try read_from_any_thread(pid, :smaps_rollup)
   parse_rollup(rollup.utf8_lossy()) else fail Malformed { pid, file: "smaps_rollup" }
 }
 
@@ -99,12 +99,28 @@ pub fn has_no_oom_score(pid: Int) -> Bool {
   found is some(score) and score.trim() == "0"
 }
 
+// Each path is spelled out, so that `stet review` can name the files that are read. A name that was
+// filled in would reach `environ` and `mem` too.
+type ThreadFile = cmdline | smaps_rollup
+
+fn ThreadFile.read_from_process(self, pid: Int) -> List<u8>? {
+  match self {
+    :cmdline => read_unless_gone("/proc/{pid}/cmdline")
+    :smaps_rollup => read_unless_gone("/proc/{pid}/smaps_rollup")
+  }
+}
+
+fn ThreadFile.read_from_thread(self, pid: Int, thread: Str) -> List<u8>? {
+  match self {
+    :cmdline => read_unless_gone("/proc/{pid}/task/{thread}/cmdline")
+    :smaps_rollup => read_unless_gone("/proc/{pid}/task/{thread}/smaps_rollup")
+  }
+}
+
 // Once a process's first thread has exited, its memory and its command line show only under its
 // other threads.
-fn read_from_any_thread(pid: Int, file: Str) -> List<u8>? {
-  if read_unless_gone("/proc/{pid}/{file}") is some(contents) and not contents.is_empty() {
-    return contents
-  }
+fn read_from_any_thread(pid: Int, file: ThreadFile) -> List<u8>? {
+  if file.read_from_process(pid) is some(contents) and not contents.is_empty() { return contents }
 
   threads = io.list_names("/proc/{pid}/task") catch e {
     if means_gone(e) { return none }
@@ -112,7 +128,7 @@ fn read_from_any_thread(pid: Int, file: Str) -> List<u8>? {
   }
 
   for thread in threads {
-    contents = read_unless_gone("/proc/{pid}/task/{thread}/{file}") else continue
+    contents = file.read_from_thread(pid, thread) else continue
     if not contents.is_empty() { return contents }
   }
 
