@@ -467,7 +467,7 @@ spec fn is_listed(id: ProcessId, stops: [Stop]) -> Bool {
   any stop in stops { stop.verdict.victim.id == id }
 }
 
-// Besides the `earlier` stops, there's one for each process that a signal has reached since.
+// Besides the `earlier` ones, the stops name just the processes that a signal has reached since.
 spec fn lists_just_the_signaled(stops: [Stop], earlier: [Stop]) -> Bool {
   (every stop in earlier { stops.has(stop) })
     and (every stop in stops {
