@@ -12,6 +12,9 @@ None.
 6. A process that my command didn't start is never counted or signaled.
 7. A warning is never sent to a process that would die for lack of a handler.
 8. A main process that stays over its own limit is stopped, however many helpers it forks or replaces.
+9. No helper is left paused. Each one that treecap pauses is resumed in its turn, and at the latest before treecap exits, SIGKILL aside.
+10. My main process, kept helpers and processes that my command didn't start are never paused.
+11. Pausing doesn't change rule 4, or how a victim is chosen. Paused helpers count as any others do.
 
 ## Other rules
 - If the shell left treecap a child, as with `2> >(tee log)`, or if it's a container's first process, it hands the run to a second copy of itself, which `ps` names `exe`. The first only passes on signals and the exit code.
@@ -39,3 +42,22 @@ None.
 - Messages and reports show a process's name, and never its command line, which may hold secrets.
 - A report file that can't be saved makes the exit code 125, and the message gives the code that it replaces.
 - The command gets all of treecap's variables but those that begin with `STET_`. A script needs a `#!` line.
+
+### Pausing
+- Nothing is paused without `--pause-at`, which can't be above `--hard`. `--turn` alone does nothing.
+- A helper is pausable if the sample shows it expendable, with a share above 16 MiB and no child, and it isn't already suspended or being stopped. One that a debugger holds counts as suspended, and a child that has exited doesn't count.
+- Paused helpers wait in a line: the longest paused first, then the largest, then the oldest. That goes by the current pause, and by the share that a helper had when it joined.
+- A turn lets one helper, and all that it starts, run on. That includes a descendant that loses its parent, if a sample showed it before then. Its descendants lose that cover when the helper ends.
+- At each sample above `--pause-at`, those during a stop included, in this order:
+  1. The turn of each helper that has ended passes to the first in line, or lapses if there's none.
+  2. If the first in line has waited for `--turn`, and nobody was resumed from the head of the line in that time, it gets an extra turn. Resuming a victim doesn't restart that wait.
+  3. If no helper has a turn, the largest pausable one gets it (the oldest in a tie), or else the first in line.
+  4. Every pausable helper that no turn covers is paused.
+- At each sample at or below `--pause-at`, all turns end and the first in line is resumed.
+- A paused helper that something else resumes is paused again at the next sample, whatever its total, and keeps its place. That's still one pause in the reports. One that something else suspended is resumed only by a stop.
+- A paused helper leaves the line and is resumed if it becomes a victim, if a sample shows it as kept, or if a turn comes to cover it.
+- A failed sample resumes them all. The turns stay, and pausing goes on at the next sample.
+- All are resumed at once, and pausing ends for good, when treecap gets SIGTERM, SIGINT, SIGHUP or SIGQUIT, when it begins to stop the main process, and when the leftovers' grace period begins. While `--wait` is waiting, pausing goes on.
+- With `--pause-at`, every other signal that would kill treecap and can be caught, such as SIGALRM, is treated as SIGTERM is: it's passed on, and ends pausing and `--wait`. Otherwise it would break rule 9.
+- A helper that can't be paused is announced once and runs on. It isn't tried again, but can still get a turn. One that can't be resumed is announced once, and tried again at each sample and at the end.
+- The run's first pause is announced. The text report says how many helpers were paused, and the longest that one spent paused in all. The JSON's `pauses` has each of them, in the order in which they first joined the line, under the name that it had then. A pause isn't a stop, and doesn't change the exit code.
