@@ -30,7 +30,7 @@ pub data FakeTree {
   shared_kib: Kib = 0,  // divided among the processes that are running
   asked_to_end_at: Duration = forever,
   samples_fail_from: Duration = forever,
-  started: MonotonicTime? = none,  // at the first pause
+  started: MonotonicTime? = none,  // at the first `let_run`
   elapsed: Duration = 0s,
   signals: List<(Int, Force)> = [],
   signal_times: List<Duration> = [],
@@ -61,7 +61,7 @@ pub FakeTree is Tree {
     }
   }
 
-  fn pause(edit self, duration: Duration) -> Tree.pause {
+  fn let_run(edit self, duration: Duration) -> Tree.let_run {
     started = @started else Clock.monotonic()
     @started = started
     _ = tasks.sleep(duration)

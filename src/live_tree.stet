@@ -24,7 +24,7 @@ pub LiveTree is Tree {
     :measured(sample)
   }
 
-  fn pause(edit self, duration: Duration) -> Tree.pause {
+  fn let_run(edit self, duration: Duration) -> Tree.let_run {
     @notices.send_what_fits()
     @job.wait(duration)
     :done

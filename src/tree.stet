@@ -8,7 +8,7 @@ pub port Tree {
   measure() within forever -> measured(Sample) | failed(Text)
 
   // Lets the tree run for this long, or until its main process ends.
-  pause(duration: Duration) within forever -> done
+  let_run(duration: Duration) within forever -> done
 
   has_main_ended() readonly -> Bool
 

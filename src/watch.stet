@@ -90,7 +90,7 @@ fn Watch.enforce(edit self, limits: Limits) {
   claim lists_just_the_signaled(@history.stops, old @history.stops)
   claim never uses Watch.give_up_on except [Watch.stop]
   claim never uses Tree.signal except [Watch.check]
-  claim never uses Tree.pause except [Watch.check]
+  claim never uses Tree.let_run except [Watch.check]
 
   while not Tree.has_main_ended() or @is_waiting_for_helpers() {
     invariant every id in @unstoppable { was_given_up_on(id) }
@@ -132,10 +132,10 @@ fn Watch.check(edit self, limits: Limits) {
     }
 
   // The tree is never left to run for longer than an interval without an attempt to measure it.
-  claim before Tree.pause(duration) {
+  claim before Tree.let_run(duration) {
     duration <= max((old @config).interval, 20ms)
       and Tree.measure called
-      and after Tree.pause(_) returned _ { Tree.measure called }
+      and after Tree.let_run(_) returned _ { Tree.measure called }
   }
 
   claim every id in @unstoppable { (old @unstoppable).has(id) or was_given_up_on(id) }
@@ -150,7 +150,7 @@ fn Watch.check(edit self, limits: Limits) {
   if @propose_stop(limits) is not none and @propose_stop(limits) is some(stop) {
     @stop(stop)
   } else {
-    _ = Tree.pause(@config.interval)
+    _ = Tree.let_run(@config.interval)
   }
 }
 
@@ -190,7 +190,7 @@ fn Watch.stop(edit self, stop: Stop) {
   claim lists_just_the_signaled(@history.stops, old @history.stops)
 
   // It doesn't just wait for the victim to end.
-  claim before Tree.pause(_) { Tree.signal(stop.verdict.victim.id, :terminate) called }
+  claim before Tree.let_run(_) { Tree.signal(stop.verdict.victim.id, :terminate) called }
 
   // It returns only once the victim has ended and its memory is free, or has been given up on.
   claim has_ended(stop.verdict.victim.id) or was_given_up_on(stop.verdict.victim.id)
@@ -202,7 +202,7 @@ fn Watch.stop(edit self, stop: Stop) {
 
   victim = stop.verdict.victim
   if @send_to_each([victim], :terminate).is_empty() {
-    _ = Tree.pause(stopping_interval)  // Every round has to let exits and signals be noticed.
+    _ = Tree.let_run(stopping_interval)  // Every round has to let exits and signals be noticed.
     return
   }
 
@@ -279,7 +279,7 @@ fn Watch.let_leftovers_finish(edit self) {
       return
     }
 
-    _ = Tree.pause(min(@config.interval, stopping_interval))
+    _ = Tree.let_run(min(@config.interval, stopping_interval))
   }
 }
 
@@ -302,7 +302,7 @@ fn kill_the_rest(unstoppable: [ProcessId]) {
       return Tree.announce("can't stop every helper: some outlived SIGKILL")
     }
 
-    _ = Tree.pause(1ms)  // Their children become orphans in turn.
+    _ = Tree.let_run(1ms)  // Their children become orphans in turn.
   }
 }
 
@@ -382,7 +382,7 @@ fn Watch.wait_for(
     invariant every survivor in survivors { targets.has(survivor) }
     invariant every survivor in survivors { is_in_every_sample(survivor.id) }
 
-    _ = Tree.pause(min(@config.interval, stopping_interval))
+    _ = Tree.let_run(min(@config.interval, stopping_interval))
     sample = @measure() else continue
     running = Set.of(sample.members.map(member => member.id))
     survivors.retain(survivor => running.has(survivor.id))
