@@ -6,12 +6,15 @@ import ./sample { Kib, ProcessId }
 
 const forked_without_exec = 0x40  // PF_FORKNOEXEC, among a process's flags
 
+// A process is `headless` if its first thread has exited while others live on.
+pub type State = running | suspended | headless | ended
+
 // The parts of /proc/PID/stat that this program uses.
 pub data Stat {
   id: ProcessId,
   name: Text,
   parent: Int,
-  has_ended: Bool = false,
+  state: State = :running,
   has_called_exec: Bool = true,
   is_in_foreground: Bool = false,  // Its terminal sends it Ctrl-C.
   resident_pages: Int = 0,
@@ -43,12 +46,26 @@ pub fn processes() -> List<Stat> {
 pub fn running_process(pid: Int) -> Stat? {
   // The mount option hidepid=1 lists other users' processes, but denies their files.
   found = stat(pid) catch io.Error { reason: :denied, .. } { return none }
-  if found is some(process) and not process.has_ended { process } else { none }
+  if found is some(process) and process.state is not :ended { process } else { none }
 }
 
 pub fn stat(pid: Int) -> Stat? {
   line = try read_unless_gone("/proc/{pid}/stat")
   parse_stat(pid, line) else fail Malformed { pid, file: "stat" }
+}
+
+// Whether a signal such as SIGSTOP, or a debugger, has suspended the process. A first thread that
+// has exited doesn't show that, so the others are asked.
+pub fn is_suspended(process: Stat) -> Bool {
+  if process.state is not :headless { return process.state is :suspended }
+  pid = process.id.pid
+  for thread in threads_of(pid) {
+    line = read_unless_gone("/proc/{pid}/task/{thread}/stat") else continue
+    found = parse_stat(pid, line) else fail Malformed { pid, file: "task/{thread}/stat" }
+    if found.state is :suspended { return true }
+  }
+
+  false
 }
 
 // Returns this program's pid as /proc numbers it.
@@ -122,17 +139,19 @@ fn ThreadFile.read_from_thread(self, pid: Int, thread: Str) -> List<u8>? {
 fn read_from_any_thread(pid: Int, file: ThreadFile) -> List<u8>? {
   if file.read_from_process(pid) is some(contents) and not contents.is_empty() { return contents }
 
-  threads = io.list_names("/proc/{pid}/task") catch e {
-    if means_gone(e) { return none }
-    fail e
-  }
-
-  for thread in threads {
+  for thread in threads_of(pid) {
     contents = file.read_from_thread(pid, thread) else continue
     if not contents.is_empty() { return contents }
   }
 
   none
+}
+
+fn threads_of(pid: Int) -> List<Text> {
+  io.list_names("/proc/{pid}/task") catch e {
+    if means_gone(e) { return [] }
+    fail e
+  }
 }
 
 fn read_unless_gone(path: Path) -> List<u8>? {
@@ -159,7 +178,11 @@ fn parse_stat(pid: Int, line: [u8]) -> Stat? {
     id: ProcessId { pid, start_time: try number_field(fields, 22) },
     name: name.utf8_lossy(),
     parent: try number_field(fields, 4),
-    has_ended: state[0] is 'Z' | 'X' and threads <= 1,
+    state: match state[0] {
+      'T' | 't' => :suspended
+      'Z' | 'X' => if threads <= 1 { :ended } else { :headless }
+      else => :running
+    },
     has_called_exec: ((try number_field(fields, 9)) & forked_without_exec) == 0,
     is_in_foreground: (try number_field(fields, 5)) == (try number_field(fields, 8)),
     resident_pages: try number_field(fields, 24),

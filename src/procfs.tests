@@ -8,7 +8,7 @@ test "no name can pass for the fields that follow it" (generated: Text) {
   name = each("cc1", "", "a) Z 1 (b", "two\nlines", generated[..])
   stat = parse_stat(12, stat_line(12, name, 5)) else panic("it's well formed")
   expect (stat.id, stat.name, stat.parent) == (id_of(12), name, 5)
-  expect not stat.has_ended and stat.resident_pages == 379
+  expect stat.state is :running and stat.resident_pages == 379
 }
 
 test "only running processes are listed" {
@@ -41,6 +41,16 @@ test "the command line is found after the first thread has exited" {
   expect arguments(10).is_empty()
   io.save("/proc/10/task/11/cmdline", "python3\0server.py\0")
   expect arguments(10) == ["python3", "server.py"]
+}
+
+test "a process is suspended if a thread of it is, even after the first has exited" {
+  state = each("R", "S", "D", "T", "t")
+  first = each(state, "Z")
+  write_proc_file(10, "stat", stat_line(10, "p", 1, state: first, threads: 2))
+  for thread in [10, 11, 12] { io.make_folders("/proc/10/task/{thread}") }
+  io.save("/proc/10/task/10/stat", stat_line(10, "p", 1, state: first, threads: 2))
+  io.save("/proc/10/task/12/stat", stat_line(12, "p", 1, state: state, threads: 2))
+  expect is_suspended(processes()[0]) == (state is "T" | "t")
 }
 
 test "a file that can't be understood or read isn't taken for a process that ended" {

@@ -18,6 +18,8 @@ pub data Member {
   anonymous_kib: Kib = 0,
   // Its proportional size is hidden from this user, so it's charged for every resident page.
   is_estimate: Bool = false,
+  parent: Int = 0,             // a pid
+  is_suspended: Bool = false,  // by a signal such as SIGSTOP, or by a debugger
 }
 
 // What counts toward a process's own limit. Stopping the helpers that it has forked would free none

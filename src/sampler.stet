@@ -73,6 +73,8 @@ pub fn Sampler.measure(edit self, main_pid: Int?) -> Sample {
       kib: charge.kib,
       anonymous_kib: charge.anonymous_kib,
       is_estimate: charge.is_estimate,
+      parent: process.parent,
+      is_suspended: procfs.is_suspended(process),
     })
   }
 

@@ -35,6 +35,14 @@ test "a sample has the tree's processes and no others" {
   expect sampler.measure(11).members.map(member => member.role) == [:main, :expendable(1)]
 }
 
+test "a sample shows each process's parent, and whether it's suspended" {
+  var sampler = sampler_of_make()
+  add_process(12, "cc1", parent: 11, pss: 200)
+  write_proc_file(12, "stat", stat_line(12, "cc1", 11, state: "T"))
+  expect sampler.measure(11).members.map(member => (member.parent, member.is_suspended))
+    == [(10, false), (11, true)]
+}
+
 test "a helper's role comes from the ranking, and the main process's never does" {
   var sampler = sampler_of_make()
   add_process(12, "cc1", parent: 11, pss: 200)
