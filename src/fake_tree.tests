@@ -1,7 +1,7 @@
 // A tree of scripted processes that runs in simulated time.
 import tasks
 import ./helpers { id_of, process }
-import ./sample { Kib, ProcessId, Role, Sample }
+import ./sample { Kib, Member, ProcessId, Role, Sample }
 import ./tree { Force, Tree }
 import ./warning { WarningSignal }
 
@@ -23,6 +23,8 @@ pub data Actor {
   lifetime: Duration = 1h,  // from the start of the run
   temper: Temper = :obedient,
   is_elusive: Bool = false,  // No sample shows it.
+  is_suspended: Bool = false,
+  time_suspended: Duration = 0s,  // Its sizes and the end of its life come later by this much.
 }
 
 pub data FakeTree {
@@ -45,11 +47,20 @@ pub fn FakeTree.living(self) -> List<Actor> {
 pub fn FakeTree.sample(self) -> Sample {
   living = @living()
   members = living.filter(actor => not actor.is_elusive).map(actor => {
-    own_kib = actor.sizes[min(@elapsed.seconds(), actor.sizes.size - 1)]
-    process(actor.pid, actor.role, own_kib + @shared_kib / living.size)
+    second = (@elapsed - actor.time_suspended).seconds()
+    kib = actor.sizes[min(second, actor.sizes.size - 1)] + @shared_kib / living.size
+    Member { ..process(actor.pid, actor.role, kib), is_suspended: actor.is_suspended }
   })
 
   Sample { members }
+}
+
+pub fn FakeTree.suspended(self) -> List<Int> {
+  @living().filter(actor => actor.is_suspended).map(actor => actor.pid)
+}
+
+fn FakeTree.actor(self, id: ProcessId) -> edit Actor {
+  @actors.first_where(actor => actor.pid == id.pid) else panic("it isn't in the tree")
 }
 
 pub FakeTree is Tree {
@@ -65,7 +76,15 @@ pub FakeTree is Tree {
     started = @started else Clock.monotonic()
     @started = started
     _ = tasks.sleep(duration)
-    @elapsed = Clock.monotonic() - started
+    now = Clock.monotonic() - started
+    for edit actor in @actors {
+      if actor.is_suspended and @elapsed < actor.lifetime {
+        actor.time_suspended += now - @elapsed
+        actor.lifetime += now - @elapsed
+      }
+    }
+
+    @elapsed = now
     :done
   }
 
@@ -74,14 +93,28 @@ pub FakeTree is Tree {
   fn was_asked_to_end(self) -> Bool { @elapsed >= @asked_to_end_at }
 
   fn signal(edit self, id: ProcessId, force: Force) -> Tree.signal {
-    edit actor =
-      @actors.first_where(actor => actor.pid == id.pid) else panic("it isn't in the tree")
-    if @elapsed >= actor.lifetime { return :gone }
+    now = @elapsed
+    edit actor = @actor(id)
+    if now >= actor.lifetime { return :gone }
     if actor.temper is :privileged { return :refused("permission denied") }
     delay = if force is :kill { actor.temper.after_kill } else { actor.temper.after_term }
-    actor.lifetime = min(actor.lifetime, @elapsed + delay)
+    actor.lifetime = min(actor.lifetime, now + delay)
+    actor.is_suspended = false
     @signals.push((id.pid, force))
     @signal_times.push(@elapsed)
+    :sent
+  }
+
+  fn suspend(edit self, id: ProcessId) -> Tree.suspend {
+    if @elapsed >= @actor(id).lifetime { return :gone }
+    if @actor(id).temper is :privileged { return :refused("permission denied") }
+    @actor(id).is_suspended = true
+    :sent
+  }
+
+  fn resume(edit self, id: ProcessId) -> Tree.resume {
+    if @elapsed >= @actor(id).lifetime { return :gone }
+    @actor(id).is_suspended = false
     :sent
   }
 

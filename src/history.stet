@@ -1,9 +1,12 @@
 // What has happened in a run, for its report.
 import ./policy { Verdict }
-import ./sample { Sample }
+import ./sample { Member, Sample }
 
 // `total_kib` is what the whole tree used in the sample that led to the stop.
 pub data Stop { verdict: Verdict, total_kib: Int }
+
+// All of one helper's pauses: how often it joined the line, and how long it spent paused in all.
+pub data Pause { helper: Member, times: Int = 0, duration: Duration = 0s }
 
 pub type History {
   pub readonly peak: Sample = Sample {},

@@ -62,6 +62,30 @@ pub LiveTree is Tree {
     :sent
   }
 
+  fn suspend(self, id: ProcessId) -> Tree.suspend {
+    claim before ProcessControl.signal_exact(pid, start_time, kind) {
+      ProcessId { pid, start_time } == id and kind is :stop
+    }
+
+    match ProcessControl.signal_exact(id.pid, id.start_time, :stop) {
+      :done => :sent
+      :failed(:missing) => :gone
+      :failed(cause) => :refused("{cause}")
+    }
+  }
+
+  fn resume(self, id: ProcessId) -> Tree.resume {
+    claim before ProcessControl.signal_exact(pid, start_time, kind) {
+      ProcessId { pid, start_time } == id and kind is :cont
+    }
+
+    match ProcessControl.signal_exact(id.pid, id.start_time, :cont) {
+      :done => :sent
+      :failed(:missing) => :gone
+      :failed(cause) => :refused("{cause}")
+    }
+  }
+
   // If the system can't say, there may be some.
   fn has_orphans(self) -> Bool {
     orphans.exist() catch _ { true }

@@ -17,6 +17,10 @@ pub port Tree {
 
   signal(id: ProcessId, force: Force) -> sent | gone | refused(Text)
 
+  // These send SIGSTOP and SIGCONT.
+  suspend(id: ProcessId) -> sent | gone | refused(Text)
+  resume(id: ProcessId) -> sent | gone | refused(Text)
+
   // Once the main process has ended, any helper that's left is an orphan or descends from one.
   // These two ask the system for the orphans, and so can't miss one as a sample can.
   has_orphans() -> Bool

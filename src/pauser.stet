@@ -1,0 +1,92 @@
+// Keeps just the helpers that are in line paused.
+import ./history { Pause }
+import ./line { Line, Pausing }
+import ./report
+import ./sample { Member, ProcessId, Sample }
+import ./tree { Tree }
+
+pub type Pauser {
+  pausing: Pausing?,  // none if the user didn't ask for it, or once it has ended
+  line: Line,
+  paused_since: Map<ProcessId, MonotonicTime> = Map(),  // those that are still owed a SIGCONT
+  unresumable: Set<ProcessId> = Set(),
+  pauses: Map<ProcessId, Pause> = Map(),
+}
+
+pub fn Pauser.new(pausing: Pausing?) -> Pauser { Pauser { pausing, line: Line() } }
+
+// Has each helper that was paused, in the order in which they first joined the line.
+pub fn Pauser.record(self) -> List<Pause> { @pauses.values() }
+
+pub fn Pauser.observe(edit self, sample: Sample) {
+  pausing = @pausing else return @resume_all()
+  @line.observe(sample, pausing, Clock.monotonic())
+  @resume_those_out_of_line()
+
+  // One that's in line and running has just joined, or was resumed by something else.
+  running =
+    Map.of(sample.members.filter(member => not member.is_suspended), member => (member.id, member))
+  for place in copy @line.places {
+    if running.get(place.id) is some(helper) { @pause(helper) }
+  }
+}
+
+// A victim has to run to clean up.
+pub fn Pauser.release_victim(edit self, id: ProcessId) {
+  @line.excuse_victim(id)
+  @resume_those_out_of_line()
+}
+
+pub fn Pauser.resume_all(edit self) {
+  @line.clear()
+  @resume_those_out_of_line()
+}
+
+// Resumes them all, and pauses none again.
+pub fn Pauser.end(edit self) {
+  @pausing = none
+  @resume_all()
+}
+
+fn Pauser.pause(edit self, helper: Member) {
+  match Tree.suspend(helper.id) {
+    :sent => if not @paused_since.has(helper.id) { @add_pause(helper) }
+    :gone => {}
+    :refused(why) => {
+      Tree.announce("can't pause {report.describe(helper)}: {why}")
+      @line.excuse_unpausable(helper.id)
+    }
+  }
+}
+
+fn Pauser.add_pause(edit self, helper: Member) {
+  if @pauses.is_empty() {
+    Tree.announce(
+      "pausing helpers while the tree is over --pause-at, beginning with {report.describe(helper)}"
+    )
+  }
+
+  @paused_since[helper.id] = Clock.monotonic()
+  @pauses.get_or_insert(helper.id, Pause { helper }).times += 1
+}
+
+// That includes any that a sample no longer shows, in case it was only missed. One that can't be
+// resumed stays owed, and so is tried again.
+fn Pauser.resume_those_out_of_line(edit self) {
+  in_line = Set.of(@line.places.map(place => place.id))
+  for id in @paused_since.keys() {
+    if not in_line.has(id) { @resume(id) }
+  }
+}
+
+fn Pauser.resume(edit self, id: ProcessId) {
+  now = Clock.monotonic()
+  edit pause = @pauses[id]
+  pause.duration += now - replace(edit @paused_since[id], now)
+  match Tree.resume(id) {
+    :sent | :gone => @paused_since.swap_remove(id)
+    :refused(why) => if @unresumable.add(id) {
+      Tree.announce("can't resume {report.describe(pause.helper)}: {why}")
+    }
+  }
+}
