@@ -36,6 +36,8 @@ pub data FakeTree {
   elapsed: Duration = 0s,
   signals: List<(Int, Force)> = [],
   signal_times: List<Duration> = [],
+  suspensions: List<(Int, Duration)> = [],  // each pid, and the time
+  resumptions: List<(Int, Duration)> = [],
   warned: List<Int> = [],
   announcements: List<Text> = [],
 }
@@ -109,12 +111,14 @@ pub FakeTree is Tree {
     if @elapsed >= @actor(id).lifetime { return :gone }
     if @actor(id).temper is :privileged { return :refused("permission denied") }
     @actor(id).is_suspended = true
+    @suspensions.push((id.pid, @elapsed))
     :sent
   }
 
   fn resume(edit self, id: ProcessId) -> Tree.resume {
     if @elapsed >= @actor(id).lifetime { return :gone }
     @actor(id).is_suspended = false
+    @resumptions.push((id.pid, @elapsed))
     :sent
   }
 

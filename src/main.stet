@@ -19,10 +19,12 @@ import ./tree { Tree }
 import ./watch
 
 // The only signals are those that the watch sends and those that are passed on to the main process.
-claim never uses ProcessControl except [Tree.signal, Tree.warn]
+claim never uses ProcessControl except [Tree.signal, Tree.warn, Tree.suspend, Tree.resume]
 claim never uses ProcessControl.signal except [ProcessControl.signal_exact]
 claim never uses Tree.signal except [watch.run]
 claim never uses Tree.warn except [watch.run]
+claim never uses Tree.suspend except [watch.run]
+claim never uses Tree.resume except [watch.run]
 claim never uses Tree.kill_orphans except [watch.run]
 claim never uses Exec.signal except [Job.forward]
 claim never uses Exec.signal_adopted except [Tree.kill_orphans]

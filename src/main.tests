@@ -20,6 +20,8 @@ test "a wrong command line is refused" with scenarios {
     expect_refused("--hard 1G --interval 0s make", "has to be at least 1ms")
     expect_refused("--hard 1G --grace -1s make", "--grace")
     expect_refused("--hard 1G --soft 1025M make", "--soft is above --hard")
+    expect_refused("--hard 1G --pause-at 1025M make", "--pause-at is above --hard")
+    expect_refused("--hard 1G --pause-at 1G --turn -1s make", "--turn")
     expect_refused("--hard 1G --warn-signal kill make", "has to be one of")
     expect_refused("--fast make", "unknown option --fast")
     expect run_command("--help").stdout.contains("usage")

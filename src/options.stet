@@ -1,6 +1,7 @@
 // The command line.
 import cli
 import settings
+import ./line { Pausing }
 import ./policy { Limits }
 import ./ranking { Ranking }
 import ./sample { Kib }
@@ -33,22 +34,29 @@ pub data Options {
   soft: Amount?,  // warn the tree when it uses more than this (80% of --hard by default)
   warn_signal: WarningSignal = :urg,  // the signal that warns
   main_limit: Amount?,  // stop the main process if it alone uses more than this (--hard by default)
-  expend: List<Text>,  // helpers to give up first, in the order given, such as 'cc1*'
-  keep: List<Text>,  // helpers that aren't expendable
-  wait: Bool,  // let helpers run on after the main process, and wait for them
-  grace: Duration = 2s,  // the time from SIGTERM to SIGKILL
+  pause_at: Amount?,  // pause helpers, so that they take turns, while the tree uses more than this
+  // how long paused helpers wait with none resumed before one gets an extra turn
+  turn: Duration = 30s,
+  expend: List<Text>,          // helpers to give up first, in the order given, such as 'cc1*'
+  keep: List<Text>,            // helpers that aren't expendable
+  wait: Bool,                  // let helpers run on after the main process, and wait for them
+  grace: Duration = 2s,        // the time from SIGTERM to SIGKILL
   interval: Interval = 200ms,  // the time between samples
-  top: Size = 10,  // how many processes the report lists by name
-  report: cli.File?,  // also save the report in this file, as JSON
+  top: Size = 10,              // how many processes the report lists by name
+  report: cli.File?,           // also save the report in this file, as JSON
   program: cli.Setting,
   arguments: cli.Rest,
-} where soft is none or (soft is some(amount) and amount.kib <= hard.kib), "--soft is above --hard"
+}
+  where (soft else hard).kib <= hard.kib, "--soft is above --hard",
+    (pause_at else hard).kib <= hard.kib, "--pause-at is above --hard"
 
 pub Options is cli.Cli {
   hard as "--hard SIZE",
   soft as "--soft SIZE",
   warn_signal as "--warn-signal",
   main_limit as "--main-limit SIZE",
+  pause_at as "--pause-at SIZE",
+  turn as "--turn TIME",
   expend as "--expend PATTERN",
   keep as "--keep PATTERN",
   program as "PROGRAM",
@@ -63,6 +71,7 @@ pub fn Options.config(self) -> Config {
     interval: @interval,
     grace: @grace,
     waits_for_helpers: @wait,
+    pausing: @pause_at.map(amount => Pausing { above: amount.kib, turn: @turn }),
   }
 }
 

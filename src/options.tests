@@ -35,6 +35,14 @@ test "the main process's own limit may be above the ceiling" {
     == Limits { hard: 1024, main: 2048 }
 }
 
+test "helpers are paused only with --pause-at, which may be the ceiling itself" {
+  expect parsed("--hard 1M --turn 5s make").config().pausing is none
+  expect parsed("--hard 1M --pause-at 1M make").config().pausing
+    == Pausing { above: 1024, turn: 30s }
+  expect parsed("--hard 1M --pause-at 3K --turn 5s make").config().pausing
+    == Pausing { above: 3, turn: 5s }
+}
+
 test "patterns keep their order" {
   expect parsed("--hard 1G --expend z --keep ld --expend a make").ranking()
     == Ranking { expend: ["z", "a"], keep: ["ld"] }

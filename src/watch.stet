@@ -1,5 +1,7 @@
 // The loop that samples the tree and acts on what it finds.
 import ./history { History, Stop }
+import ./line { Pausing }
+import ./pauser { Pauser }
 import ./policy { Limits, Verdict }
 import ./report
 import ./sample { Kib, Member, ProcessId, Sample }
@@ -19,6 +21,7 @@ pub data Config {
   interval: Duration,
   grace: Duration,                  // the time from SIGTERM to SIGKILL
   waits_for_helpers: Bool = false,  // The run goes on after the main process has ended.
+  pausing: Pausing? = none,
 }
 
 type Watch {
@@ -26,6 +29,7 @@ type Watch {
   started: MonotonicTime,
   history: History,
   alarm: Alarm,
+  pauser: Pauser,
   unstoppable: List<ProcessId> = [],
   latest: Sample = Sample {},  // the last sample that didn't fail
 }
@@ -58,11 +62,13 @@ pub fn run(config: Config) -> History {
     started: Clock.monotonic(),
     history: History(),
     alarm: Alarm(config.soft),
+    pauser: Pauser(config.pausing),
   }
 
   watch.enforce(config.limits)
   watch.stop_leftovers()
   kill_the_rest(watch.unstoppable)
+  watch.pauser.resume_all()  // This is the last try for any that refused SIGCONT.
   watch.history
 }
 
@@ -201,11 +207,13 @@ fn Watch.stop(edit self, stop: Stop) {
   }
 
   victim = stop.verdict.victim
+  if victim.role is :main { @pauser.end() }
   if @send_to_each([victim], :terminate).is_empty() {
     _ = Tree.let_run(stopping_interval)  // Every round has to let exits and signals be noticed.
     return
   }
 
+  @pauser.release_victim(victim.id)
   Tree.announce("stopping {report.describe_stop(stop)}")
   @history.add_stop(stop)
   @kill_after_grace([victim], stop.total_kib)
@@ -216,6 +224,7 @@ fn Watch.stop_leftovers(edit self) {
   claim is_peak_so_far(@history.peak, old @history.peak)
   claim lists_just_the_signaled(@history.stops, old @history.stops)
 
+  @pauser.end()
   @let_leftovers_finish()
   sample = @find_leftovers()
   asked = @send_to_each(@leftovers_in(sample), :terminate)
@@ -434,6 +443,7 @@ fn Watch.measure(edit self) -> Sample? {
       @history.add_sample(sample, Clock.monotonic() - @started)
       @latest = sample
       if @alarm.observe(sample.total_kib()) { @warn(sample) }
+      @pauser.observe(sample)
       return sample
     }
     :failed(cause) => cause
@@ -442,6 +452,7 @@ fn Watch.measure(edit self) -> Sample? {
 
   if @history.failed_sample_count == 0 { Tree.announce("can't take a sample: {problem}") }
   @history.add_failed_sample()
+  @pauser.resume_all()
   none
 }
 

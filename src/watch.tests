@@ -435,3 +435,139 @@ test "each process that a sample showed and a signal reached is reported once, a
     })
   }
 }
+
+const mib = 1024
+
+const taking_turns = Config {
+  ..usual,
+  limits: Limits { hard: 200 * mib, main: 1 << 40 },
+  pausing: Pausing { above: 50 * mib, turn: 30s },
+}
+
+fn helper_using(pid: Int, mibs: List<Int>) -> Actor {
+  Actor { pid, sizes: mibs.map(size => size * mib) }
+}
+
+test "a build that would lose helpers finishes if they take turns" {
+  is_pausing = each(false, true)
+  Tree.actors = [Actor { ..main_using([10]), lifetime: 1m }]
+  for pid in 3..8 {
+    Tree.actors.push(Actor { ..helper_using(pid, [20, 60, 100]), lifetime: 3s })
+  }
+
+  history = run(if is_pausing { taking_turns } else { Config { ..taking_turns, pausing: none } })
+  expect history.stops.size == if is_pausing { 0 } else { 4 }
+  expect Tree.suspensions.is_empty() != is_pausing
+}
+
+test "a paused helper still counts, and is resumed to clean up when it's the victim" {
+  sim.set_max_delay(0ms)
+  Tree.actors = [
+    main_using([0]),
+    Actor { ..helper_using(3, [60, 170]), role: :expendable(1), lifetime: 9s },
+    Actor { ..helper_using(4, [40]), temper: :slow },
+  ]
+
+  expect stops_of(run(taking_turns)) == [(4, :over_ceiling, 210 * mib)]
+  expect Tree.signals == [(4, :terminate)] and Tree.suspensions == [(4, 0s)]
+  expect Tree.resumptions == [(4, 1s)]
+}
+
+test "helpers are paused during a stop too" {
+  sim.set_max_delay(0ms)
+  Tree.actors = [
+    main_using([0]),
+    Actor { ..helper_using(3, [210]), temper: :deaf },
+    Actor { ..helper_using(4, [17]), birth: 1s, lifetime: 9s },
+  ]
+
+  _ = run(taking_turns)
+  expect Tree.signal_times == [0s, 2s] and Tree.suspensions == [(4, 1s)]
+}
+
+// Helper 3 gets the turn, and the other two are paused at once.
+fn three_helpers() -> List<Actor> {
+  [helper_using(3, [60]), helper_using(4, [40]), helper_using(5, [30])]
+}
+
+test "a failed sample resumes them all, and pausing goes on afterward" {
+  sim.set_max_delay(0ms)
+  Tree.actors = three_helpers() + [main_using([0])]
+  Tree.measure.answer_next(:measured(Tree.sample()))
+  Tree.measure.answer_next(each(:failed("too many open files"), :timed_out))
+  _ = run(taking_turns)
+  expect Tree.resumptions[..2] == [(4, 250ms), (5, 250ms)]
+  expect Tree.suspensions == [(4, 0s), (5, 0s), (4, 500ms), (5, 500ms)]
+}
+
+test "pausing ends when the main process's stop begins, or the leftovers' grace period" {
+  sim.set_max_delay(0ms)
+  main: Actor = each(
+    Actor { ..main_using([0, 0, 0, 2 * mib]), temper: :slow },
+    Actor { ..main_using([0]), lifetime: 3s },
+  )
+
+  Tree.actors = three_helpers() + [main]
+  _ = run(Config { ..taking_turns, limits: Limits { hard: 200 * mib, main: mib } })
+  expect Tree.suspensions == [(4, 0s), (5, 0s)] and Tree.resumptions == [(4, 3s), (5, 3s)]
+}
+
+test "helpers that are waited for go on taking turns" {
+  sim.set_max_delay(0ms)
+  Tree.actors = three_helpers().map(helper => Actor { ..helper, lifetime: 5s })
+  _ = run(Config { ..taking_turns, waits_for_helpers: true })
+  expect Tree.resumptions == [(4, 5s), (5, 10s)] and Tree.signals.is_empty()
+}
+
+test "pausing changes no stop in a tree that doesn't grow" (main_kib: Small, helpers: Helpers)
+    with Tree = steady_tree(main_kib * 2, helpers) {
+  for edit actor in Tree.actors { actor.sizes[0] *= mib }
+  history = run(Config { ..taking_turns, limits: Limits { hard: 100 * mib, main: 1 << 40 } })
+  victims = stops_of(history).filter(((_, reason, _)) => reason is not :outlived_main)
+  expect victims.map(((pid, _, _)) => pid) == model_victims(main_kib * 2, helpers)
+}
+
+data Job { sizes: [Small; 3], birth: Seconds, work: Seconds, is_kept: Bool, temper: Temper }
+type Jobs = List<Job> where it.size <= 6
+
+fn tree_of(jobs: Jobs, main_lifetime: Duration) -> FakeTree {
+  var actors: List<Actor> = [Actor { ..main_using([20 * mib]), lifetime: main_lifetime }]
+  for at, job in jobs {
+    actors.push(Actor {
+      ..helper_using(at + 3, job.sizes.map(size => size)),
+      role: if job.is_kept { :kept } else { :expendable(0) },
+      birth: 500ms * job.birth,
+      lifetime: 500ms * job.birth + 1s * job.work,
+      temper: job.temper,
+    })
+  }
+
+  FakeTree { actors }
+}
+
+test "however a run goes, only expendable helpers are paused, and none is left so" (
+  jobs: Jobs,
+  main_seconds: Seconds,
+  samples_fail_from: Seconds?,
+  waits_for_helpers: Bool,
+) with Tree = tree_of(jobs, 1s * main_seconds) {
+  Tree.samples_fail_from = samples_fail_from.map(second => 1s * second) else forever
+  _ = run(Config { ..taking_turns, waits_for_helpers })
+  expect Tree.suspended().is_empty()
+  expect Tree.suspensions.all(((pid, _)) => pid != 2 and not jobs[pid - 3].is_kept)
+  expect Tree.resumptions.map(((pid, _)) => pid).sorted()
+    == Tree.suspensions.map(((pid, _)) => pid).sorted()
+}
+
+test "every job gets to finish, even behind a helper that never gives up its turn" (jobs: Jobs)
+    with Tree = tree_of(jobs, 1m) {
+  Tree.actors.push(helper_using(99, [99]))
+  history = run(Config {
+    ..taking_turns,
+    limits: Limits { hard: 1 << 40, main: 1 << 40 },
+    interval: 1s,
+    pausing: Pausing { above: 50 * mib, turn: 5s },
+  })
+
+  expect stops_of(history) == [(99, :outlived_main, 99 * mib)]
+}
