@@ -1,7 +1,7 @@
 # Notes
 
 ## Open questions
-None.
+- **Should a helper be resumed by its pid alone if treecap can't open any file?** Samples then fail, which should resume them all. But checking that a pid is still the helper's takes a file too, and without that check SIGCONT could reach a stranger. So rules 6 and 9 clash, and 6 is kept: treecap says that it can't resume the helper, and tries again at each sample. If no file can be opened for the rest of the run, the helper stays paused.
 
 ## Rules that must always hold
 1. My main process is stopped only when it has passed its own limit, or the tree is over the hard ceiling and no expendable helper remains.

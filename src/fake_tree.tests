@@ -77,7 +77,9 @@ pub FakeTree is Tree {
   fn let_run(edit self, duration: Duration) -> Tree.let_run {
     started = @started else Clock.monotonic()
     @started = started
-    _ = tasks.sleep(duration)
+    _ = tasks.sleep(
+      if @was_asked_to_end() { duration } else { min(duration, @asked_to_end_at - @elapsed) }
+    )
     now = Clock.monotonic() - started
     for edit actor in @actors {
       if actor.is_suspended and @elapsed < actor.lifetime {

@@ -3,8 +3,12 @@
 import sockets { SignalQueue }
 import unix { SignalKind }
 
-// All but :chld are meant for the command.
-pub const caught_signals: List<SignalKind> = [:chld, :term, :int, :hup, :quit, :usr1, :usr2]
+// All but :chld are meant for the command. If helpers may be paused, no signal that can be caught
+// may kill this program, since they'd stay paused.
+pub fn caught_signals(may_pause: Bool) -> List<SignalKind> {
+  if not may_pause { return [:chld, :term, :int, :hup, :quit, :usr1, :usr2] }
+  SignalKind.all.filter(signal => signal.can_be_received and signal is not (:winch | :cont | :tstp))
+}
 
 pub port Inbox {
   next(wait: Duration) within forever -> received(SignalKind) | quiet

@@ -52,13 +52,17 @@ pub fn Job.main_pid(self) -> Int? {
   if @ending is none { Exec.pid(@child) } else { none }
 }
 
-// Passes signals on and reaps orphans for this long, or until the main process ends.
+// Passes signals on and reaps orphans for this long, until the main process ends, or until the
+// first request to end.
 pub fn Job.wait(edit self, duration: Duration) {
   deadline = Clock.monotonic() + duration
   while Clock.monotonic() < deadline {
     :received(signal) = Inbox.next(max(deadline - Clock.monotonic(), 0s)) else return
-    if signal is :term | :int | :hup | :quit { @was_asked_to_end = true }
     if signal is not :chld { @forward(signal) } else if @collect_exits() { return }
+    if signal is not (:chld | :usr1 | :usr2) and not @was_asked_to_end {
+      @was_asked_to_end = true
+      return
+    }
   }
 }
 

@@ -44,6 +44,10 @@ fn cannot_watch(why: Str) -> Failure { Failure { message: "can't watch processes
 // is the first process of, as with `docker exec`.
 fn could_adopt_strangers() -> Bool { Process.pid() == 1 or orphans.exist() }
 
+fn caught_signals(options: Options) -> List<SignalKind> {
+  inbox.caught_signals(may_pause: options.pause_at is not none)
+}
+
 fn prepare_sampler(options: Options) -> Sampler {
   match Machine.memory() {
     :ok(memory) => Sampler(Process.pid(), memory.page, options.ranking())
@@ -89,7 +93,7 @@ fn run_and_report(options: Options) -> u8 {
   claim before json_report.encode(history, _) { watch.run returned history }
 
   (history, main_ending) =
-    sockets.receive_signals(inbox.caught_signals, signals => run_watched(options, signals))
+    sockets.receive_signals(caught_signals(options), signals => run_watched(options, signals))
   ending = main_ending else panic("the watch lasts until the main process ends")
   exit_code = if history.was_main_stopped() { main_stopped_code } else { ending.exit_code() }
   io.print_error(report.as_text(history, options.top).trim_end())
@@ -144,7 +148,7 @@ fn run(options: Options) -> u8 {
   if Exec.adopt_orphans() is :failed(cause) { fail cannot_watch("{cause}") }
   needs_copy = could_adopt_strangers() catch e { fail cannot_watch("{e}") }
   if needs_copy {
-    end_as(sockets.receive_signals(inbox.caught_signals, run_in_copy))
+    end_as(sockets.receive_signals(caught_signals(options), run_in_copy))
   } else {
     run_and_report(options)
   }

@@ -7,7 +7,8 @@ pub type Force = terminate | kill
 pub port Tree {
   measure() within forever -> measured(Sample) | failed(Text)
 
-  // Lets the tree run for this long, or until its main process ends.
+  // Lets the tree run for this long, until its main process ends, or until this program is first
+  // asked to end.
   let_run(duration: Duration) within forever -> done
 
   has_main_ended() readonly -> Bool

@@ -438,6 +438,7 @@ fn Watch.give_up_on(edit self, target: Member, why: Str) {
 fn Watch.measure(edit self) -> Sample? {
   claim is_peak_so_far(@history.peak, old @history.peak)
 
+  if Tree.was_asked_to_end() { @pauser.end() }
   problem = match Tree.measure() {
     :measured(sample) => {
       @history.add_sample(sample, Clock.monotonic() - @started)

@@ -512,6 +512,14 @@ test "pausing ends when the main process's stop begins, or the leftovers' grace 
   expect Tree.suspensions == [(4, 0s), (5, 0s)] and Tree.resumptions == [(4, 3s), (5, 3s)]
 }
 
+test "pausing ends at once when this program is asked to end, though the main process runs on" {
+  sim.set_max_delay(0ms)
+  Tree.actors = three_helpers() + [main_using([0])]
+  Tree.asked_to_end_at = 3s
+  _ = run(Config { ..taking_turns, interval: 10s })
+  expect Tree.suspensions == [(4, 0s), (5, 0s)] and Tree.resumptions == [(4, 3s), (5, 3s)]
+}
+
 test "helpers that are waited for go on taking turns" {
   sim.set_max_delay(0ms)
   Tree.actors = three_helpers().map(helper => Actor { ..helper, lifetime: 5s })

@@ -44,12 +44,17 @@ def peak_of(errors):
     return total / 1024, [(name, kib / 1024) for name, kib in shares]
 
 
-def is_running(pid):
+def state_of(pid):
+    """The letter that ps shows, which is X for a process that's gone."""
     try:
         with open(f"/proc/{pid}/stat") as stat:
-            return stat.read().rsplit(") ", 1)[1][0] not in "ZX"
+            return stat.read().rsplit(") ", 1)[1][0]
     except (FileNotFoundError, ProcessLookupError):
-        return False
+        return "X"
+
+
+def is_running(pid):
+    return state_of(pid) not in "ZX"
 
 
 def wait_until(condition):
@@ -57,6 +62,19 @@ def wait_until(condition):
     while not condition():
         assert time.monotonic() < deadline, "gave up waiting"
         time.sleep(0.01)
+
+
+def leave_the_program_a_child():
+    """From now on, starts the program in a process that already has a child."""
+    global PROGRAM
+    with open("launcher", "w") as launcher:
+        launcher.write(f"""#!{sys.executable}
+import os, sys
+if os.fork() == 0: os._exit(0)
+os.execv({PROGRAM!r}, sys.argv)
+""")
+    os.chmod("launcher", 0o755)
+    PROGRAM = os.path.abspath("launcher")
 
 
 def run_tests(names):

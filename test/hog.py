@@ -18,7 +18,7 @@ def rename(name):
         comm.write(name)
 
 
-def helper(name, mib=0, on_term=signal.SIG_DFL):
+def helper(name, mib=0, on_term=signal.SIG_DFL, then=lambda: None):
     """Forks a helper that sleeps for a minute, and returns its pid once it holds its memory."""
     reader, writer = os.pipe()
     pid = os.fork()
@@ -27,6 +27,7 @@ def helper(name, mib=0, on_term=signal.SIG_DFL):
         signal.signal(signal.SIGTERM, on_term)
         hold(mib)
         os.close(writer)
+        then()
         time.sleep(60)
         os._exit(0)
     os.close(writer)

@@ -104,12 +104,5 @@ run_tests(globals())
 # All of that holds too when treecap is left a child, and so hands the run to a copy of itself.
 os.mkdir("in_a_copy")
 os.chdir("in_a_copy")
-with open("launcher", "w") as launcher:
-    launcher.write(f"""#!{sys.executable}
-import os, sys
-if os.fork() == 0: os._exit(0)
-os.execv({harness.PROGRAM!r}, sys.argv)
-""")
-os.chmod("launcher", 0o755)
-harness.PROGRAM = os.path.abspath("launcher")
+harness.leave_the_program_a_child()
 run_tests(globals())

@@ -1,0 +1,224 @@
+#!/usr/bin/env python3
+"""Which real helpers are paused, and that each is resumed."""
+import os
+import resource
+import signal
+import subprocess
+import time
+
+import harness
+from harness import finish, python, run, run_tests, start, state_of, wait_until
+
+OPTIONS = "--hard 1G --pause-at 250M --interval 20ms --grace 0s"
+
+# The main process runs each line that it reads, and answers with its value. It survives any signal
+# that it can.
+BOSS = """
+import ctypes, threading
+for number in signal.valid_signals() - {signal.SIGKILL, signal.SIGSTOP}:
+    signal.signal(number, lambda *_: None)
+
+def clean_up(*_):
+    time.sleep(0.3)
+    open("cleaned up", "w").close()
+    os._exit(0)
+
+def have_a_child():
+    if os.fork() == 0: os.execvp("sleep", ["sleep", "60"])
+
+def lose_first_thread():
+    threading.Thread(target=time.sleep, args=[60]).start()
+    ctypes.CDLL(None).pthread_exit(0)
+
+def outlive_boss(boss=os.getpid()):
+    while os.getppid() == boss: time.sleep(0.01)
+    time.sleep(0.1)
+    print("finished", flush=True)
+    os._exit(0)
+
+for line in sys.stdin: print(eval(line), flush=True)
+"""
+
+
+def is_suspended(pid):
+    return any(state_of(thread) == "T" for thread in os.listdir(f"/proc/{pid}/task"))
+
+
+class Tree:
+    """A run whose main process does as the test says."""
+
+    def __init__(self, options=OPTIONS):
+        # With no terminal, SIGINT and SIGQUIT are always passed on.
+        self.process = start(options, *python(BOSS), stdin=subprocess.PIPE, start_new_session=True)
+        self.pids = {}
+
+    def ask(self, line):
+        print(line, file=self.process.stdin, flush=True)
+        return self.process.stdout.readline()
+
+    def add(self, name, mib, more=""):
+        self.pids[name] = int(self.ask(f"helper({name!r}, {mib}, {more})"))
+
+    def end(self, name):
+        self.ask(f"end([{self.pids.pop(name)}])")
+
+    def suspended(self):
+        return [name for name, pid in self.pids.items() if is_suspended(pid)]
+
+    def settles_on(self, *names):
+        """Waits until just these helpers are suspended, and checks that it stays so."""
+        wait_until(lambda: self.suspended() == list(names))
+        time.sleep(0.2)
+        assert self.suspended() == list(names), self.suspended()
+
+    def finish(self, code=0):
+        return finish(self.process, code)
+
+
+def tree_with_mid_paused(options=OPTIONS, more=""):
+    tree = Tree(options)
+    tree.add("big", 60)
+    tree.add("mid", 40, more)
+    tree.ask("hold(200)")
+    tree.settles_on("mid")
+    return tree
+
+
+def test_a_build_finishes():
+    with open("Makefile", "w") as makefile, open("job.py", "w") as job:
+        makefile.write("all: a b c d e\n\t@echo built\na b c d e:\n\t@python3 job.py\n")
+        job.write("""
+import time
+held = []
+for _ in range(10):
+    held.append(b'x' * (10 << 20))
+    time.sleep(.04)
+time.sleep(.3)
+""")
+    output, errors = run("--hard 400M --pause-at 150M --interval 20ms", "make", "-j5")
+    assert output == "built\n" and errors.count("pausing") == 1, errors
+
+
+def test_who_is_paused():
+    tree = Tree(OPTIONS + " --expend big --keep kept")
+    for name, mib in [("big", 60), ("mid", 40), ("tiny", 0), ("kept", 30), ("frozen", 30)]:
+        tree.add(name, mib)
+    tree.add("parent", 30, "then=have_a_child")
+    os.kill(tree.pids["frozen"], signal.SIGSTOP)
+    tree.ask("hold(150)")
+    tree.settles_on("mid", "frozen")
+    tree.ask("held.clear()")
+    tree.settles_on("frozen")
+    assert "pausing" in tree.finish()[1]
+
+
+def test_a_helper_whose_first_thread_has_exited():
+    tree = Tree()
+    tree.add("big", 60)
+    for name in ["mid", "frozen"]:
+        tree.add(name, 40, "then=lose_first_thread")
+        wait_until(lambda: state_of(tree.pids[name]) == "Z")
+    os.kill(tree.pids["frozen"], signal.SIGSTOP)
+    tree.settles_on("frozen")
+    tree.ask("hold(200)")
+    tree.settles_on("mid", "frozen")
+    tree.ask("held.clear()")
+    tree.settles_on("frozen")
+    tree.finish()
+
+
+def test_a_turn_passes_on_and_an_extra_one_comes():
+    tree = Tree(OPTIONS + " --turn 3s")
+    for name, mib in [("c", 30), ("a", 60), ("b", 45)]:
+        tree.add(name, mib)
+    tree.ask("hold(260)")
+    tree.settles_on("c", "b")
+    tree.end("a")
+    tree.settles_on("c")
+    tree.settles_on()
+    tree.finish()
+
+
+def test_a_paused_victim_cleans_up():
+    options = "--hard 400M --pause-at 250M --interval 20ms --expend mid"
+    tree = tree_with_mid_paused(options, "on_term=clean_up")
+    tree.ask("hold(110)")
+    wait_until(lambda: state_of(tree.pids["mid"]) == "Z")
+    assert os.path.exists("cleaned up") and "stopping mid" in tree.finish()[1]
+
+
+def test_a_paused_leftover_gets_its_grace_period():
+    tree = Tree("--keep kept --hard 1G --pause-at 180M --grace 2s --interval 20ms")
+    tree.add("big", 90)
+    tree.add("mid", 40, "then=outlive_boss")
+    tree.add("kept", 100)
+    tree.settles_on("mid")
+    print("os._exit(3)", file=tree.process.stdin, flush=True)
+    assert tree.finish(3)[0] == "finished\n"
+
+
+def test_orphans_take_turns_during_the_wait():
+    tree = Tree("--keep kept --hard 1G --pause-at 180M --wait --interval 20ms")
+    for name, mib in [("big", 60), ("mid", 40), ("kept", 200)]:
+        tree.add(name, mib)
+    print("os._exit(3)", file=tree.process.stdin, flush=True)
+    tree.settles_on("mid")
+    os.kill(tree.pids.pop("big"), signal.SIGKILL)
+    tree.settles_on()
+    for pid in tree.pids.values():
+        os.kill(pid, signal.SIGKILL)
+    tree.finish(3)
+
+
+def test_a_helper_that_something_else_resumes_is_paused_again():
+    tree = tree_with_mid_paused()
+    os.kill(tree.pids["mid"], signal.SIGCONT)
+    tree.settles_on("mid")
+    tree.finish()
+
+
+def test_a_failed_sample_resumes_a_helper_as_soon_as_it_can_be_told_from_a_stranger():
+    """With no descriptor free, samples fail, but so does checking whose pid it is."""
+    tree = tree_with_mid_paused()
+    limits = resource.prlimit(tree.process.pid, resource.RLIMIT_NOFILE)
+    resource.prlimit(tree.process.pid, resource.RLIMIT_NOFILE, (0, limits[1]))
+    next(line for line in tree.process.stderr if "can't resume mid" in line)
+    tree.ask("held.clear()")
+    resource.prlimit(tree.process.pid, resource.RLIMIT_NOFILE, limits)
+    tree.settles_on()
+    tree.finish()
+
+
+def test_a_signal_that_would_kill_treecap_ends_pausing():
+    for name in ["TERM", "INT", "HUP", "QUIT", "ALRM", "XCPU", "RTMIN"]:
+        tree = tree_with_mid_paused()
+        tree.process.send_signal(getattr(signal, "SIG" + name))
+        tree.settles_on()
+        tree.finish()
+
+
+def test_other_signals_do_not():
+    tree = tree_with_mid_paused()
+    for name in ["USR1", "USR2", "WINCH", "CONT", "URG", "PIPE"]:
+        tree.process.send_signal(getattr(signal, "SIG" + name))
+    time.sleep(0.2)
+    tree.settles_on("mid")
+    tree.finish()
+
+
+def test_sigterm_does_not_wait_for_the_next_sample():
+    tree = tree_with_mid_paused(OPTIONS.replace("20ms", "4s"))
+    started = time.monotonic()
+    tree.process.terminate()
+    wait_until(lambda: not tree.suspended())
+    assert time.monotonic() - started < 2
+    tree.finish()
+
+
+# Whatever runs this script may have left it ignored, and treecap would leave it so.
+signal.signal(signal.SIGHUP, signal.SIG_DFL)
+run_tests(globals())
+
+# Signals also end pausing when treecap is left a child, and so hands the run to a copy of itself.
+harness.leave_the_program_a_child()
+test_a_signal_that_would_kill_treecap_ends_pausing()
