@@ -14,6 +14,7 @@ pub type History {
   pub readonly sample_count: Int = 0,
   pub readonly failed_sample_count: Int = 0,
   pub readonly stops: List<Stop> = [],
+  pub readonly pauses: List<Pause> = [],
 }
 
 pub fn History.new() -> History { History {} }
@@ -34,6 +35,8 @@ pub fn History.add_sample(edit self, sample: Sample, elapsed: Duration) {
 pub fn History.add_failed_sample(edit self) { @failed_sample_count += 1 }
 
 pub fn History.add_stop(edit self, take stop: Stop) { @stops.push(stop) }
+
+pub fn History.set_pauses(edit self, take pauses: List<Pause>) { @pauses = pauses }
 
 pub fn History.was_main_stopped(self) -> Bool {
   @stops.any(stop => stop.verdict.victim.role is :main)

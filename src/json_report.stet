@@ -13,10 +13,12 @@ data Report is Json {
   failed_samples: Int,
   shares: List<Share>,
   stops: List<Stop>,
+  pauses: List<Pause>,
 }
 
 data Share { pid: Int, name: Text, role: Text, kib: Int, is_estimate: Bool }
 data Stop { process: Share, total_kib: Int, reason: Reason }
+data Pause { pid: Int, name: Text, times: Int, paused_ms: Int }
 
 fn share_of(member: Member) -> Share {
   Share {
@@ -45,6 +47,12 @@ fn report_on(history: History, exit_code: u8) -> Report {
       process: Share { ..share_of(stop.verdict.victim), kib: stop.verdict.kib() },
       total_kib: stop.total_kib,
       reason: stop.verdict.reason,
+    }),
+    pauses: history.pauses.map(pause => Pause {
+      pid: pause.helper.id.pid,
+      name: pause.helper.name,
+      times: pause.times,
+      paused_ms: pause.duration.ms(),
     }),
   }
 }

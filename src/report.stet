@@ -43,13 +43,18 @@ pub fn as_text(history: History, top: Size) -> Text {
   rows.push([total.with_commas(), "", "", "total"])
 
   samples = history.sample_count.with_noun("sample", "samples")
-  var text = "treecap: peak of {size(total)} after {history.peak_time.float_seconds().to_fixed(1)}s ({samples})\n"
+  var text = "treecap: peak of {size(total)} after {seconds(history.peak_time)} ({samples})\n"
   text += unicode.format_table(rows, [:right, :right])
   if history.peak.members.any(member => member.is_estimate) {
     text += "* A process that couldn't be inspected is charged for all of its resident pages.\n"
   }
 
   for stop in history.stops { text += "stopped {describe_stop(stop)}\n" }
+  if history.pauses.map(pause => pause.duration).max() is some(longest) {
+    helpers = history.pauses.size.with_noun("helper", "helpers")
+    text += "paused {helpers}, the longest for {seconds(longest)} in all\n"
+  }
+
   if history.failed_sample_count > 0 {
     failed = history.failed_sample_count.with_noun("sample", "samples")
     text += "{failed} failed, and no ceiling was enforced meanwhile.\n"
@@ -83,6 +88,8 @@ pub fn describe_stop(stop: Stop) -> Text {
   verdict = stop.verdict
   "{describe(verdict.victim)} at {size(verdict.kib())} of {size(stop.total_kib)}: {verdict.reason.explanation}"
 }
+
+fn seconds(duration: Duration) -> Text { "{duration.float_seconds().to_fixed(1)}s" }
 
 // Rounds an amount for a person to read, as in "1.5 GiB".
 pub fn size(kib: Int) -> Text { printf.format_size(kib * 1024, :binary) }

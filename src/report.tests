@@ -1,4 +1,5 @@
 import ./helpers { process }
+import ./history { Pause }
 import ./policy { Verdict }
 
 fn history_of(samples: [List<Member>]) -> History {
@@ -71,4 +72,16 @@ test "a stop gives the amount that passed the limit, and the peak still gives th
     } else {
       "stopped p2 (pid 2) at 30.0 KiB of 130.0 KiB: no expendable helper remains"
     }
+}
+
+test "the report says how many helpers were paused, and the longest in all" {
+  var history = history_of([[process(2, :main, 5)]])
+  history.set_pauses([
+    Pause { helper: process(3, :expendable(0), 1), times: 4, duration: 2s },
+    Pause { helper: process(4, :expendable(0), 1), times: 1, duration: 71.3s },
+    Pause { helper: process(5, :expendable(0), 1), times: 1, duration: 0s },
+  ])
+
+  expect as_text(history, top: 10).lines().last()
+    == "paused 3 helpers, the longest for 71.3s in all"
 }

@@ -69,6 +69,7 @@ pub fn run(config: Config) -> History {
   watch.stop_leftovers()
   kill_the_rest(watch.unstoppable)
   watch.pauser.resume_all()  // This is the last try for any that refused SIGCONT.
+  watch.history.set_pauses(watch.pauser.record())
   watch.history
 }
 

@@ -495,7 +495,8 @@ test "a failed sample resumes them all, and pausing goes on afterward" {
   Tree.actors = three_helpers() + [main_using([0])]
   Tree.measure.answer_next(:measured(Tree.sample()))
   Tree.measure.answer_next(each(:failed("too many open files"), :timed_out))
-  _ = run(taking_turns)
+  expect run(taking_turns).pauses.map(pause => (pause.helper.id.pid, pause.times, pause.duration))
+    == [(4, 2, 19.75s), (5, 2, 19.75s)]
   expect Tree.resumptions[..2] == [(4, 250ms), (5, 250ms)]
   expect Tree.suspensions == [(4, 0s), (5, 0s), (4, 500ms), (5, 500ms)]
 }

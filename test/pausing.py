@@ -1,6 +1,8 @@
 #!/usr/bin/env python3
 """Which real helpers are paused, and that each is resumed."""
+import json
 import os
+import re
 import resource
 import signal
 import subprocess
@@ -9,7 +11,7 @@ import time
 import harness
 from harness import finish, python, run, run_tests, start, state_of, wait_until
 
-OPTIONS = "--hard 1G --pause-at 250M --interval 20ms --grace 0s"
+OPTIONS = "--hard 1G --pause-at 250M --interval 20ms --grace 0s --report r.json"
 
 # The main process runs each line that it reads, and answers with its value. It survives any signal
 # that it can.
@@ -42,6 +44,10 @@ for line in sys.stdin: print(eval(line), flush=True)
 
 def is_suspended(pid):
     return any(state_of(thread) == "T" for thread in os.listdir(f"/proc/{pid}/task"))
+
+
+def pauses():
+    return json.load(open("r.json"))["pauses"]
 
 
 class Tree:
@@ -99,6 +105,11 @@ time.sleep(.3)
     assert output == "built\n" and errors.count("pausing") == 1, errors
 
 
+def test_a_run_with_no_pauses():
+    for options in [OPTIONS, "--hard 1G --report r.json"]:
+        assert "paus" not in run(options, "true")[1] and pauses() == []
+
+
 def test_who_is_paused():
     tree = Tree(OPTIONS + " --expend big --keep kept")
     for name, mib in [("big", 60), ("mid", 40), ("tiny", 0), ("kept", 30), ("frozen", 30)]:
@@ -109,7 +120,12 @@ def test_who_is_paused():
     tree.settles_on("mid", "frozen")
     tree.ask("held.clear()")
     tree.settles_on("frozen")
-    assert "pausing" in tree.finish()[1]
+    _, errors = tree.finish()
+    assert "pausing" in errors, errors
+    assert re.search(r"^paused 1 helper, the longest for \d+\.\ds in all$", errors, re.M), errors
+    [pause] = pauses()
+    assert 200 <= pause.pop("paused_ms") < 5000
+    assert pause == {"pid": tree.pids["mid"], "name": "mid", "times": 1}, pause
 
 
 def test_a_helper_whose_first_thread_has_exited():
@@ -137,6 +153,7 @@ def test_a_turn_passes_on_and_an_extra_one_comes():
     tree.settles_on("c")
     tree.settles_on()
     tree.finish()
+    assert [(pause["name"], pause["times"]) for pause in pauses()] == [("b", 1), ("c", 1)]
 
 
 def test_a_paused_victim_cleans_up():
