@@ -25,6 +25,14 @@ pub type Line {
 pub fn Line.new() -> Line { Line {} }
 
 pub fn Line.observe(edit self, sample: Sample, pausing: Pausing, now: MonotonicTime) {
+  claim every place in @places { shows_expendable(sample, place.id) }
+
+  // Only a large, childless and running helper joins, and only while the tree is over the limit.
+  claim every place in @places {
+    (old @places).has(place)
+      or (sample.total_kib() > pausing.above and shows_pausable(sample, place.id))
+  }
+
   // One that has ended leaves, and so does one that called exec and is now kept.
   expendable = sample.members.filter(member => member.role is :expendable(_))
   expendable_ids = Set.of(expendable.map(member => member.id))
@@ -43,7 +51,16 @@ pub fn Line.observe(edit self, sample: Sample, pausing: Pausing, now: MonotonicT
   // A helper can fork just as it's paused, so its turn may cover one that has joined the line
   // since.
   @places.retain(place => not covered.has(place.id))
+  prove every helper in pausable {
+    shows_expendable(sample, helper.id) and shows_pausable(sample, helper.id)
+  }
+
   for helper in pausable {
+    invariant every place in @places { shows_expendable(sample, place.id) }
+    invariant every place in @places {
+      (old @places).has(place) or shows_pausable(sample, place.id)
+    }
+
     if not covered.has(helper.id) and not @unpausable.has(helper.id) {
       @places.push(Place { id: helper.id, since: now })
     }
@@ -68,6 +85,13 @@ pub fn Line.excuse_unpausable(edit self, id: ProcessId) {
 // Returns the largest first, and the oldest in a tie. One that's in line stays there, even if
 // something else has resumed it.
 fn Line.pausable_among(self, expendable: [Member], kin: Kin) -> List<Member> {
+  claim every helper in result {
+    expendable.has(helper)
+      and helper.kib > 16_384
+      and not helper.is_suspended
+      and not kin.children.has(helper.id.pid)
+  }
+
   in_line = Set.of(@places.map(place => place.id))
   pausable = expendable.filter(helper => {
     helper.kib > small_kib
@@ -87,6 +111,8 @@ fn Line.hand_out_turns(
   turn: Duration,
   now: MonotonicTime,
 ) {
+  claim every place in @places { (old @places).has(place) }
+
   ended_count = @turns.count(each => not kin.everyone.has(each.holder))
   @turns.retain(each => kin.everyone.has(each.holder))
   for _ in 0..ended_count { @give_turn(@advance(now)) }
@@ -114,6 +140,8 @@ fn Line.give_turn(edit self, helper: ProcessId?) {
 
 // Brings each turn's family up to date, and returns them all.
 fn Line.cover(edit self, kin: Kin) -> Set<ProcessId> {
+  claim @places == old @places
+
   var covered = Set<ProcessId>()
   for edit turn in @turns {
     turn.family = kin.with_descendants(turn.family)
@@ -127,6 +155,8 @@ fn Line.cover(edit self, kin: Kin) -> Set<ProcessId> {
 data Kin { everyone: Set<ProcessId>, children: Map<Int, List<ProcessId>> }
 
 fn Kin.of(sample: Sample) -> Kin {
+  claim every member in sample.members { result.children.has(member.parent) }
+
   var children = Map<Int, List<ProcessId>>()
   for member in sample.members { children.get_or_insert(member.parent, []).push(member.id) }
   Kin { everyone: Set.of(sample.members.map(member => member.id)), children }
@@ -140,4 +170,14 @@ fn Kin.with_descendants(self, roots: [ProcessId]) -> List<ProcessId> {
   }
 
   found.keys()
+}
+
+pub spec fn shows_expendable(sample: Sample, id: ProcessId) -> Bool {
+  any member in sample.members { member.id == id and member.role is :expendable(_) }
+}
+
+spec fn shows_pausable(sample: Sample, id: ProcessId) -> Bool {
+  sample.members.all(other => other.parent != id.pid) and any member in sample.members {
+    member.id == id and member.kib > 16_384 and not member.is_suspended
+  }
 }

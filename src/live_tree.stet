@@ -39,6 +39,8 @@ pub LiveTree is Tree {
       ProcessId { pid, start_time } == id
     }
 
+    claim before ProcessControl.signal_exact(_, _, kind) { kind is not :stop }
+
     // The answer is the system's own, so a process isn't taken for gone or unstoppable in error.
     claim match result {
       :sent =>
@@ -67,6 +69,9 @@ pub LiveTree is Tree {
       ProcessId { pid, start_time } == id and kind is :stop
     }
 
+    // Otherwise a helper could be paused without being counted as such.
+    claim (result is :sent) == (ProcessControl.signal_exact returned :done)
+
     match ProcessControl.signal_exact(id.pid, id.start_time, :stop) {
       :done => :sent
       :failed(:missing) => :gone
@@ -77,6 +82,12 @@ pub LiveTree is Tree {
   fn resume(self, id: ProcessId) -> Tree.resume {
     claim before ProcessControl.signal_exact(pid, start_time, kind) {
       ProcessId { pid, start_time } == id and kind is :cont
+    }
+
+    claim match result {
+      :sent => ProcessControl.signal_exact returned :done
+      :gone => ProcessControl.signal_exact returned :failed(:missing)
+      :refused(_) => ProcessControl.signal_exact returned :failed(_)
     }
 
     match ProcessControl.signal_exact(id.pid, id.start_time, :cont) {

@@ -77,6 +77,9 @@ fn run_watched(options: Options, signals: SignalQueue) -> (History, Ending?) {
       and config.limits.main == (options.main_limit else options.hard).kib
   }
 
+  // Helpers are paused only above the size that the user gave.
+  claim before watch.run(config) { config.pausing?.above == options.pause_at?.kib }
+
   sampler = prepare_sampler(options) catch e { fail cannot_watch("{e}") }
   var live = LiveTree { sampler, notices: Notices.open(), job: start_job(options) }
   history = with Inbox = QueuedSignals { queue: signals }, Tree = edit live {

@@ -6,9 +6,10 @@ import ./sample { Member, ProcessId, Sample }
 import ./tree { Tree }
 
 pub type Pauser {
-  pausing: Pausing?,  // none if the user didn't ask for it, or once it has ended
+  pub readonly pausing: Pausing?,  // none if the user didn't ask for it, or once it has ended
   line: Line,
-  paused_since: Map<ProcessId, MonotonicTime> = Map(),  // those that are still owed a SIGCONT
+  // Has those that are still owed a SIGCONT.
+  pub readonly paused_since: Map<ProcessId, MonotonicTime> = Map(),
   unresumable: Set<ProcessId> = Set(),
   pauses: Map<ProcessId, Pause> = Map(),
 }
@@ -19,6 +20,13 @@ pub fn Pauser.new(pausing: Pausing?) -> Pauser { Pauser { pausing, line: Line() 
 pub fn Pauser.record(self) -> List<Pause> { @pauses.values() }
 
 pub fn Pauser.observe(edit self, sample: Sample) {
+  claim before Tree.suspend(id) {
+    old @pausing is not none and line.shows_expendable(sample, id)
+  }
+
+  claim before Tree.resume(id) { (old @paused_since).has(id) }
+  claim keeps_count(self, old self)
+
   pausing = @pausing else return @resume_all()
   @line.observe(sample, pausing, Clock.monotonic())
   @resume_those_out_of_line()
@@ -38,6 +46,8 @@ pub fn Pauser.release_victim(edit self, id: ProcessId) {
 }
 
 pub fn Pauser.resume_all(edit self) {
+  claim every id, _ in old @paused_since { Tree.resume(id) called }
+
   @line.clear()
   @resume_those_out_of_line()
 }
@@ -73,6 +83,15 @@ fn Pauser.add_pause(edit self, helper: Member) {
 // That includes any that a sample no longer shows, in case it was only missed. One that can't be
 // resumed stays owed, and so is tried again.
 fn Pauser.resume_those_out_of_line(edit self) {
+  claim before Tree.resume(id) { (old @paused_since).has(id) }
+  claim every id, _ in old @paused_since {
+    Tree.resume(id) called or @line.places.any(place => place.id == id)
+  }
+
+  claim every id, _ in old @paused_since { @paused_since.has(id) or Tree.resume(id) called }
+  claim every id, _ in @paused_since { (old @paused_since).has(id) }
+  claim @pausing == old @pausing and @line.places == old @line.places
+
   in_line = Set.of(@line.places.map(place => place.id))
   for id in @paused_since.keys() {
     if not in_line.has(id) { @resume(id) }
@@ -89,4 +108,19 @@ fn Pauser.resume(edit self, id: ProcessId) {
       Tree.announce("can't resume {report.describe(pause.helper)}: {why}")
     }
   }
+}
+
+// Since it was `earlier`, the pauser has forgotten no helper without resuming it, and has taken on
+// none that it didn't pause. Nor has it begun pausing.
+pub spec fn keeps_count(pauser: Pauser, earlier: Pauser) -> Bool {
+  (every id, _ in earlier.paused_since { pauser.paused_since.has(id) or Tree.resume(id) called })
+    and (after Tree.suspend(id) returned :sent {
+      pauser.paused_since.has(id) or Tree.resume(id) called
+    })
+    and (every id, _ in pauser.paused_since { was_paused(id, earlier) })
+    and (pauser.pausing is none or earlier.pausing is not none)
+}
+
+pub spec fn was_paused(id: ProcessId, earlier: Pauser) -> Bool {
+  earlier.paused_since.has(id) or Tree.suspend(id) returned :sent
 }

@@ -51,6 +51,14 @@ pub fn run(config: Config) -> History {
   claim before Tree.signal(id, _) { was_sampled(id) }
   claim before Tree.warn(id, _) { was_sampled(id) }
 
+  // A process is paused only if the user asked for pausing, and the latest sample shows it to be an
+  // expendable helper.
+  claim before Tree.suspend(id) { config.pausing is not none and is_expendable_now(id) }
+
+  // Each one that's paused is resumed before the run is over, and no other is.
+  claim after Tree.suspend(id) returned :sent { Tree.resume(id) called }
+  claim before Tree.resume(id) { Tree.suspend(id) returned :sent }
+
   // The stops that are reported are of just those processes that the signals reached.
   claim lists_just_the_signaled(result.stops, [])
 
@@ -93,6 +101,9 @@ fn Watch.enforce(edit self, limits: Limits) {
   }
 
   claim is_peak_so_far(@history.peak, old @history.peak)
+  claim pauser.keeps_count(@pauser, old @pauser)
+  claim before Tree.resume(id) { pauser.was_paused(id, old @pauser) }
+  claim before Tree.suspend(id) { (old @pauser).pausing is not none and is_expendable_now(id) }
   claim is_sampled_since(@latest, old @latest)
   claim lists_just_the_signaled(@history.stops, old @history.stops)
   claim never uses Watch.give_up_on except [Watch.stop]
@@ -101,6 +112,8 @@ fn Watch.enforce(edit self, limits: Limits) {
 
   while not Tree.has_main_ended() or @is_waiting_for_helpers() {
     invariant every id in @unstoppable { was_given_up_on(id) }
+    invariant is_sampled_since(@latest, old @latest)
+    invariant pauser.keeps_count(@pauser, old @pauser)
 
     @check(limits)
   }
@@ -148,6 +161,9 @@ fn Watch.check(edit self, limits: Limits) {
   claim every id in @unstoppable { (old @unstoppable).has(id) or was_given_up_on(id) }
   claim @config == old @config
   claim is_peak_so_far(@history.peak, old @history.peak)
+  claim pauser.keeps_count(@pauser, old @pauser)
+  claim before Tree.resume(id) { pauser.was_paused(id, old @pauser) }
+  claim before Tree.suspend(id) { (old @pauser).pausing is not none and is_expendable_now(id) }
   claim is_sampled_since(@latest, old @latest)
   claim lists_just_the_signaled(@history.stops, old @history.stops)
   claim never uses Tree.signal except [Watch.stop]
@@ -169,6 +185,11 @@ fn Watch.propose_stop(edit self, limits: Limits) -> Stop? {
 }
 
 fn Watch.is_waiting_for_helpers(edit self) -> Bool {
+  claim is_sampled_since(@latest, old @latest)
+  claim pauser.keeps_count(@pauser, old @pauser)
+  claim before Tree.resume(id) { pauser.was_paused(id, old @pauser) }
+  claim before Tree.suspend(id) { (old @pauser).pausing is not none and is_expendable_now(id) }
+
   if not @config.waits_for_helpers or Tree.was_asked_to_end() or @history.was_main_stopped() {
     return false
   }
@@ -193,6 +214,9 @@ fn Watch.has_only_the_unstoppable(self, sample: Sample) -> Bool {
 fn Watch.stop(edit self, stop: Stop) {
   claim before Tree.signal(id, _) { id == stop.verdict.victim.id }
   claim is_peak_so_far(@history.peak, old @history.peak)
+  claim pauser.keeps_count(@pauser, old @pauser)
+  claim before Tree.resume(id) { pauser.was_paused(id, old @pauser) }
+  claim before Tree.suspend(id) { (old @pauser).pausing is not none and is_expendable_now(id) }
   claim is_sampled_since(@latest, old @latest)
   claim lists_just_the_signaled(@history.stops, old @history.stops)
 
@@ -223,6 +247,9 @@ fn Watch.stop(edit self, stop: Stop) {
 // Stops the helpers that have outlived the main process, since they'd run on with no ceiling.
 fn Watch.stop_leftovers(edit self) {
   claim is_peak_so_far(@history.peak, old @history.peak)
+  claim pauser.keeps_count(@pauser, old @pauser)
+  claim before Tree.resume(id) { pauser.was_paused(id, old @pauser) }
+  claim before Tree.suspend(id) { (old @pauser).pausing is not none and is_expendable_now(id) }
   claim lists_just_the_signaled(@history.stops, old @history.stops)
 
   @pauser.end()
@@ -280,6 +307,9 @@ fn Watch.record_leftovers(edit self, helpers: [Member], sample: Sample) {
 // period, as long as they stay under the ceiling.
 fn Watch.let_leftovers_finish(edit self) {
   claim is_peak_so_far(@history.peak, old @history.peak)
+  claim pauser.keeps_count(@pauser, old @pauser)
+  claim before Tree.resume(id) { pauser.was_paused(id, old @pauser) }
+  claim before Tree.suspend(id) { (old @pauser).pausing is not none and is_expendable_now(id) }
   claim is_sampled_since(@latest, old @latest)
 
   started = Clock.monotonic()
@@ -321,6 +351,9 @@ fn kill_the_rest(unstoppable: [ProcessId]) {
 fn Watch.find_leftovers(edit self) -> Sample {
   claim is_sampled_since(result, Sample {})
   claim is_peak_so_far(@history.peak, old @history.peak)
+  claim pauser.keeps_count(@pauser, old @pauser)
+  claim before Tree.resume(id) { pauser.was_paused(id, old @pauser) }
+  claim before Tree.suspend(id) { (old @pauser).pausing is not none and is_expendable_now(id) }
   claim is_sampled_since(@latest, old @latest)
   claim @history.stops == old @history.stops
 
@@ -340,6 +373,9 @@ fn Watch.kill_after_grace(edit self, targets: [Member], total_kib: Int) {
   claim every Tree.signal(id, _) returned _ { targets.any(target => target.id == id) }
   claim @history.stops == old @history.stops
   claim is_peak_so_far(@history.peak, old @history.peak)
+  claim pauser.keeps_count(@pauser, old @pauser)
+  claim before Tree.resume(id) { pauser.was_paused(id, old @pauser) }
+  claim before Tree.suspend(id) { (old @pauser).pausing is not none and is_expendable_now(id) }
   claim is_sampled_since(@latest, old @latest)
 
   // A grace period mustn't be the time in which the machine freezes. So it ends early if the tree
@@ -358,6 +394,9 @@ fn Watch.kill(edit self, targets: [Member]) {
   claim every id in @unstoppable { (old @unstoppable).has(id) or was_given_up_on(id) }
   claim every target in targets { has_ended(target.id) or was_given_up_on(target.id) }
   claim is_peak_so_far(@history.peak, old @history.peak)
+  claim pauser.keeps_count(@pauser, old @pauser)
+  claim before Tree.resume(id) { pauser.was_paused(id, old @pauser) }
+  claim before Tree.suspend(id) { (old @pauser).pausing is not none and is_expendable_now(id) }
 
   killed = @send_to_each(targets, :kill)
   survivors = @wait_for(killed, kill_timeout)
@@ -380,6 +419,9 @@ fn Watch.wait_for(
   max_kib: Int? = none,
 ) -> List<Member> {
   claim is_peak_so_far(@history.peak, old @history.peak)
+  claim pauser.keeps_count(@pauser, old @pauser)
+  claim before Tree.resume(id) { pauser.was_paused(id, old @pauser) }
+  claim before Tree.suspend(id) { (old @pauser).pausing is not none and is_expendable_now(id) }
   claim is_sampled_since(@latest, old @latest)
   claim every survivor in result { targets.has(survivor) and is_in_every_sample(survivor.id) }
   claim every target in targets { result.has(target) or has_ended(target.id) }
@@ -391,6 +433,7 @@ fn Watch.wait_for(
   while not survivors.is_empty() and Clock.monotonic() - started < timeout {
     invariant every survivor in survivors { targets.has(survivor) }
     invariant every survivor in survivors { is_in_every_sample(survivor.id) }
+    invariant pauser.keeps_count(@pauser, old @pauser)
 
     _ = Tree.let_run(min(@config.interval, stopping_interval))
     sample = @measure() else continue
@@ -438,6 +481,9 @@ fn Watch.give_up_on(edit self, target: Member, why: Str) {
 // A sample that fails doesn't end the run, since the command would be killed along with it.
 fn Watch.measure(edit self) -> Sample? {
   claim is_peak_so_far(@history.peak, old @history.peak)
+  claim pauser.keeps_count(@pauser, old @pauser)
+  claim before Tree.resume(id) { pauser.was_paused(id, old @pauser) }
+  claim before Tree.suspend(id) { (old @pauser).pausing is not none and is_expendable_now(id) }
 
   if Tree.was_asked_to_end() { @pauser.end() }
   problem = match Tree.measure() {
@@ -474,6 +520,10 @@ fn Watch.warn(self, sample: Sample) {
 
 spec fn was_sampled(id: ProcessId) -> Bool {
   any Tree.measure() returned :measured(sample) { sample.members.any(member => member.id == id) }
+}
+
+spec fn is_expendable_now(id: ProcessId) -> Bool {
+  last Tree.measure returned :measured(sample) and line.shows_expendable(sample, id)
 }
 
 spec fn is_listed(id: ProcessId, stops: [Stop]) -> Bool {
