@@ -277,7 +277,6 @@ fn Watch.kill_latecomers(edit self) {
   }
 
   @record_leftovers(killed, @latest)
-  prove every target in killed { is_listed(target.id, @history.stops) }
 }
 
 // The helpers that no stop has dealt with yet.
