@@ -72,6 +72,30 @@ test "a turn covers a grandchild that has lost its parent, until the holder ends
   expect line.after(3s, [waiter, orphan]) == [6]
 }
 
+test "two turns that end together both pass on" {
+  var line = Line()
+  rest: List<Member> = [helper(5, 30), helper(6, 25), helper(7, 20)]
+  expect line.after(0s, rest + [helper(3, 50), helper(4, 40)]) == [4, 5, 6, 7]
+  expect line.after(30s, rest + [helper(3, 50), helper(4, 40)]) == [5, 6, 7]
+  expect line.after(31s, rest) == [7]
+}
+
+test "a dip ends the turns, and with nobody pausable the first in line gets the next" {
+  var line = Line()
+  rest: List<Member> = [helper(5, 30), helper(6, 25)]
+  expect line.after(0s, rest + [helper(3, 50), helper(4, 40)]) == [4, 5, 6]
+  expect line.after(1s, rest + [helper(4, 40)], Pausing { ..usual, above: 1 << 40 }) == [5, 6]
+  expect line.after(2s, rest + [helper(4, 1)]) == [6]
+}
+
+test "a turn frees the paused child of a helper that forked just as it was paused" {
+  var line = Line()
+  rest: List<Member> = [helper(4, 40), helper(5, 30, parent: 4)]
+  expect line.after(0s, [helper(3, 50), helper(4, 40)]) == [4]
+  expect line.after(1s, rest + [helper(3, 50)]) == [4, 5]
+  expect line.after(2s, rest) == []
+}
+
 // The ticket's rules, one process at a time. A parent's pid is always below its child's.
 data Modeled {
   member: Member,
