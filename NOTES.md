@@ -1,7 +1,7 @@
 # Notes
 
 ## Open questions
-- **Should a helper be resumed by its pid alone if treecap can't open any file?** Samples then fail, which should resume them all. But checking that a pid is still the helper's takes a file too, and without that check SIGCONT could reach a stranger. So rules 6 and 9 clash, and 6 is kept: treecap says that it can't resume the helper, and tries again at each sample. If no file can be opened for the rest of the run, the helper stays paused.
+None.
 
 ## Rules that must always hold
 1. My main process is stopped only when it has passed its own limit, or the tree is over the hard ceiling and no expendable helper remains.
@@ -9,12 +9,14 @@
 3. After each stop, memory is measured again before another victim is chosen.
 4. A tree that stays over the hard ceiling loses a process, even if that process ignores SIGTERM or has left its parent.
 5. The shares in the report add up exactly to the peak, and the peak is the largest total that was sampled.
-6. A process that my command didn't start is never counted or signaled.
+6. A process that my command didn't start is never counted or signaled. That includes the `--on-warn` script, and all that it starts.
 7. A warning is never sent to a process that would die for lack of a handler.
 8. A main process that stays over its own limit is stopped, however many helpers it forks or replaces.
-9. No helper is left paused. Each one that treecap pauses is resumed in its turn, and at the latest before treecap exits, SIGKILL aside.
+9. No helper is left paused. Each one that treecap pauses is resumed in its turn, and at the latest before treecap exits, SIGKILL aside. While no file can be opened, a paused helper waits for the next try, since its pid can't be told from a stranger's (rule 6). So it stays paused if that lasts to the end of the run.
 10. My main process, kept helpers and processes that my command didn't start are never paused.
 11. Pausing doesn't change rule 4, or how a victim is chosen. Paused helpers count as any others do.
+12. The `--on-warn` script is started once for each warning, and at no other time.
+13. A script that's slow or fails never delays a stop, and never changes the exit code.
 
 ## Other rules
 - If the shell left treecap a child, as with `2> >(tee log)`, or if it's a container's first process, it hands the run to a second copy of itself, which `ps` names `exe`. The first only passes on signals and the exit code.
@@ -61,3 +63,13 @@
 - With `--pause-at`, every other signal that would kill treecap and can be caught, such as SIGALRM, is treated as SIGTERM is: it's passed on, and ends pausing and `--wait`. Otherwise it would break rule 9.
 - A helper that can't be paused is announced once and runs on. It isn't tried again, but can still get a turn. One that can't be resumed is announced once, and tried again at each sample and at the end.
 - The run's first pause is announced. The text report says how many helpers were paused, and the longest that one spent paused in all. The JSON's `pauses` has each of them, in the order in which they first joined the line, under the name that it had then. A pause isn't a stop, and doesn't change the exit code.
+
+### The `--on-warn` script
+- Each warning starts `/bin/sh -c SCRIPT`, after the signals and the message. That's so even if the signal reached no process, an earlier run hasn't ended, or the main process has.
+- It runs in treecap's folder, with the command's variables, `TREECAP_TOTAL_KIB` and `TREECAP_HARD_KIB`. Those two replace any that treecap was given, for the script alone.
+- Its input is empty, both of its outputs are treecap's standard error, and it gets none of treecap's other descriptors.
+- Each run has a session of its own. So Ctrl-C doesn't reach it, its `kill 0` reaches nothing else, and it can't open /dev/tty.
+- Neither `--wait` nor the leftovers' grace period waits for it, and it runs on after treecap has exited.
+- The scripts' parent is a launcher: a copy of treecap, which `ps` names `exe`. It's started before the command, outside the tree, and ends when treecap does.
+- The first time that the shell can't be started is announced, and it's tried again at each later warning. A launcher that didn't start, or was killed, is announced once at the next warning, and isn't replaced.
+- Messages and reports never show the script. What the shell itself prints, as for a syntax error, is the script's own output.
