@@ -6,7 +6,7 @@ import unix { Stderr }
 
 // `stream` is none if standard error can't be opened this way. All the text then waits for
 // `finish`.
-pub type Notices { stream: net.ConnId?, unsent: List<u8> = [] }
+pub type Notices { pub readonly stream: net.ConnId?, unsent: List<u8> = [] }
 
 pub fn Notices.open() -> Notices {
   Notices { stream: if Exec.standard_stream(:error) is :ok(stream) { stream } else { none } }
