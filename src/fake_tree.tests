@@ -39,6 +39,7 @@ pub data FakeTree {
   suspensions: List<(Int, Duration)> = [],  // each pid, and the time
   resumptions: List<(Int, Duration)> = [],
   warned: List<Int> = [],
+  script_totals: List<Int> = [],
   announcements: List<Text> = [],
 }
 
@@ -136,6 +137,8 @@ pub FakeTree is Tree {
     @warned.push(id.pid)
     :sent
   }
+
+  fn request_script(edit self, total_kib: Int) { @script_totals.push(total_kib) }
 
   fn announce(edit self, message: Str) { @announcements.push(message) }
 }

@@ -1,6 +1,7 @@
 // Provides the Tree port from real processes.
 import exec { Exec }
 import unix { ProcessControl, SignalKind }
+import ./hook { Hook }
 import ./job { Job }
 import ./lineage { Lineage }
 import ./notices { Notices }
@@ -10,7 +11,7 @@ import ./sampler { Sampler }
 import ./tree { Force, Tree }
 import ./warning { WarningSignal }
 
-pub data LiveTree { job: Job, sampler: Sampler, notices: Notices }
+pub data LiveTree { job: Job, sampler: Sampler, notices: Notices, hook: Hook? }
 
 pub LiveTree is Tree {
   fn measure(edit self) -> Tree.measure {
@@ -134,6 +135,10 @@ pub LiveTree is Tree {
     }
 
     if was_sent { :sent } else { :skipped }
+  }
+
+  fn request_script(edit self, total_kib: Int) {
+    if edit @hook is some(hook) { hook.request(total_kib, edit @notices) }
   }
 
   fn announce(edit self, message: Str) { @notices.add(message) }

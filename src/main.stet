@@ -6,6 +6,7 @@ import sockets { SignalQueue, Signals }
 import system
 import unix { Machine, Process, ProcessControl, SignalKind }
 import ./history { History }
+import ./hook { Hook }
 import ./inbox { Inbox, QueuedSignals }
 import ./job { Ending, Job }
 import ./json_report
@@ -62,7 +63,7 @@ fn start_job(options: Options) -> Job {
   }
 }
 
-fn run_watched(options: Options, signals: SignalQueue) -> (History, Ending?) {
+fn run_watched(options: Options, take on_warn: Hook?, signals: SignalQueue) -> (History, Ending?) {
   // A machine that can't be sampled is refused before the command starts.
   claim before start_job(_) { Sampler.new returned _ }
 
@@ -81,7 +82,7 @@ fn run_watched(options: Options, signals: SignalQueue) -> (History, Ending?) {
   claim before watch.run(config) { config.pausing?.above == options.pause_at?.kib }
 
   sampler = prepare_sampler(options) catch e { fail cannot_watch("{e}") }
-  var live = LiveTree { sampler, notices: Notices.open(), job: start_job(options) }
+  var live = LiveTree { sampler, notices: Notices.open(), hook: on_warn, job: start_job(options) }
   history = with Inbox = QueuedSignals { queue: signals }, Tree = edit live {
     watch.run(options.config())
   }
@@ -90,13 +91,15 @@ fn run_watched(options: Options, signals: SignalQueue) -> (History, Ending?) {
   (history, live.job.ending)
 }
 
-fn run_and_report(options: Options) -> u8 {
+fn run_and_report(options: Options, take on_warn: Hook?) -> u8 {
   // Both reports are on what the watch recorded.
   claim before report.as_text(history, _) { watch.run returned history }
   claim before json_report.encode(history, _) { watch.run returned history }
 
-  (history, main_ending) =
-    sockets.receive_signals(caught_signals(options), signals => run_watched(options, signals))
+  (history, main_ending) = sockets.receive_signals(
+    caught_signals(options),
+    signals => run_watched(options, on_warn.take(), signals),
+  )
   ending = main_ending else panic("the watch lasts until the main process ends")
   exit_code = if history.was_main_stopped() { main_stopped_code } else { ending.exit_code() }
   io.print_error(report.as_text(history, options.top).trim_end())
@@ -148,16 +151,19 @@ fn run(options: Options) -> u8 {
   // Otherwise a helper could leave the tree by outliving its parent.
   claim before start_job(_) { Exec.adopt_orphans returned :done }
 
+  on_warn = options.launcher().map(launcher => Hook.start(launcher))
   if Exec.adopt_orphans() is :failed(cause) { fail cannot_watch("{cause}") }
   needs_copy = could_adopt_strangers() catch e { fail cannot_watch("{e}") }
   if needs_copy {
+    _ = take on_warn  // This ends the launcher, since the copy starts its own.
     end_as(sockets.receive_signals(caught_signals(options), run_in_copy))
   } else {
-    run_and_report(options)
+    run_and_report(options, on_warn)
   }
 }
 
 fn main() -> u8 {
+  if hook.run_if_copy() is some(code) { return code }
   options = cli.read<Options>("treecap") catch e {
     return if cli.report(e) == 0 { 0 } else { own_failure_code }
   }

@@ -1,6 +1,7 @@
 // The command line.
 import cli
 import settings
+import ./launcher { Launcher }
 import ./line { Pausing }
 import ./policy { Limits }
 import ./ranking { Ranking }
@@ -33,6 +34,7 @@ pub data Options {
   hard: Amount,  // stop helpers while the tree uses more than this, such as 8G
   soft: Amount?,  // warn the tree when it uses more than this (80% of --hard by default)
   warn_signal: WarningSignal = :urg,  // the signal that warns
+  on_warn: Text?,  // also start this with /bin/sh at each warning
   main_limit: Amount?,  // stop the main process if it alone uses more than this (--hard by default)
   pause_at: Amount?,  // pause helpers, so that they take turns, while the tree uses more than this
   // how long paused helpers wait with none resumed before one gets an extra turn
@@ -54,6 +56,7 @@ pub Options is cli.Cli {
   hard as "--hard SIZE",
   soft as "--soft SIZE",
   warn_signal as "--warn-signal",
+  on_warn as "--on-warn SCRIPT",
   main_limit as "--main-limit SIZE",
   pause_at as "--pause-at SIZE",
   turn as "--turn TIME",
@@ -73,6 +76,10 @@ pub fn Options.config(self) -> Config {
     waits_for_helpers: @wait,
     pausing: @pause_at.map(amount => Pausing { above: amount.kib, turn: @turn }),
   }
+}
+
+pub fn Options.launcher(self) -> Launcher? {
+  @on_warn.map(script => Launcher { script, hard_kib: @hard.kib })
 }
 
 pub fn Options.ranking(self) -> Ranking { Ranking { expend: @expend, keep: @keep } }

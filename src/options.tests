@@ -43,6 +43,12 @@ test "helpers are paused only with --pause-at, which may be the ceiling itself" 
     == Pausing { above: 3, turn: 5s }
 }
 
+test "a script gets the hard ceiling, and there's none by default" {
+  expect parsed("--hard 1M make").launcher() is none
+  expect parsed("--hard 1M --soft 3K --main-limit 5K --on-warn beep make").launcher()
+    == Launcher { script: "beep", hard_kib: 1024 }
+}
+
 test "patterns keep their order" {
   expect parsed("--hard 1G --expend z --keep ld --expend a make").ranking()
     == Ranking { expend: ["z", "a"], keep: ["ld"] }

@@ -32,6 +32,9 @@ pub port Tree {
 
   warn(id: ProcessId, signal: WarningSignal) within forever -> sent | skipped
 
+  // Has the user's --on-warn script started, if there is one, without waiting for that.
+  request_script(total_kib: Int)
+
   // Tells the user of something as it happens, without ever waiting for them to read it.
   announce(message: Str)
 }

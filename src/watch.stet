@@ -515,6 +515,8 @@ fn Watch.warn(self, sample: Sample) {
     "{report.size(sample.total_kib())} is over the soft ceiling of {report.size(@config.soft)}: "
       + "sent SIG{signal.name.upper_ascii()} to {warned} of {everyone}"
   )
+
+  Tree.request_script(sample.total_kib())
 }
 
 spec fn was_sampled(id: ProcessId) -> Bool {

@@ -142,6 +142,24 @@ test "the soft ceiling warns the whole tree once, and stops nobody" {
     == ["90.0 KiB is over the soft ceiling of 80.0 KiB: sent SIGURG to 2 of 2 processes"]
 }
 
+test "each warning asks for the script once, even if its signal reached nobody" {
+  Tree.actors = [main_using([10, 81, 95, 75, 85, 10, 90])]
+  for _ in 0..each(0, 2) { Tree.warn.answer_next(:skipped) }
+  _ = run(Config { ..usual, soft: 80 })
+  expect Tree.script_totals == [81, 90]
+}
+
+test "so does one that comes with a stop, or after the main process has ended" {
+  Tree.actors = [
+    main_using([10]),
+    Actor { pid: 3, sizes: [200] },
+    Actor { pid: 4, sizes: [90], birth: 20s, lifetime: 21s },
+  ]
+
+  _ = run(Config { ..usual, soft: 80 })
+  expect Tree.script_totals == [210, 90] and Tree.signals == [(3, :terminate)]
+}
+
 test "helpers that outlive the main process get time to finish, and are then stopped" {
   Tree.actors = [
     main_using([10]),
