@@ -1,9 +1,14 @@
 #!/usr/bin/env python3
 """--on-warn starts a real shell at each warning."""
+import json
 import os
+import resource
+import shlex
+import signal
 import subprocess
 
-from harness import PROGRAM, finish, python, run_tests
+import harness
+from harness import PATIENCE, finish, is_running, python, run_tests, state_of, wait_until
 
 OPTIONS = "--hard 1G --soft 50M --interval 20ms"
 
@@ -15,12 +20,14 @@ def logged(count):
     while len(lines()) < count and time.time() < deadline: time.sleep(0.01)
     time.sleep(0.4)
     return lines()
+def warn_again():
+    held.clear(); time.sleep(0.4); hold(80)
 """
 
 
 def start(script, boss, options=OPTIONS, **popen):
     popen = {"stdout": subprocess.PIPE, "stderr": subprocess.PIPE, "text": True, **popen}
-    command = [PROGRAM, *options.split(), "--on-warn", script, *python(PRELUDE + boss)]
+    command = [harness.PROGRAM, *options.split(), "--on-warn", script, *python(PRELUDE + boss)]
     return subprocess.Popen(command, **popen)
 
 
@@ -49,8 +56,7 @@ def test_it_runs_once_for_each_warning():
     boss = """
 hold(80); logged(1)
 hold(40); print(len(logged(1)))
-held.clear(); time.sleep(0.4)
-hold(80); print(len(logged(2)))
+warn_again(); print(len(logged(2)))
 """
     assert run("echo warned >> log", boss)[0] == "1\n2\n"
 
@@ -89,4 +95,118 @@ print(logged(2))
     assert output == "-15 ['began']\n['began', 'ended']\n" and "stopping" in errors, (output, errors)
 
 
+# Leaves a child, and an orphan with a session of its own, each over the ceiling by itself. A warning
+# would leave a file, and they all end by themselves after a minute.
+STRANGERS = shlex.join(python("""
+signal.signal(signal.SIGURG, lambda *_: open("warned", "w").close())
+child = helper("child", 110)
+if os.fork() == 0:
+    os.setsid()
+    print(child, helper("orphan", 110), os.getppid(), file=open("log", "a"), flush=True)
+    os._exit(0)
+time.sleep(60)
+"""))
+
+
+def test_nothing_that_it_starts_is_counted_signaled_or_waited_for():
+    script = f"[ -e log ] && echo again >> log || exec {STRANGERS}"
+    boss = "hold(80); logged(1); warn_again(); logged(2); sys.exit(3)"
+    for ending in ["--wait", "--grace 0s"]:
+        options = f"--hard 100M --soft 50M --pause-at 50M --interval 20ms --report r.json {ending}"
+        code = start(script, boss, options, stdout=None, stderr=None).wait(PATIENCE / 2)
+        strangers = [int(pid) for pid in open("log").readline().split()]
+        states = [state_of(pid) for pid in strangers]
+        for pid in filter(is_running, strangers):
+            os.kill(pid, signal.SIGKILL)
+
+        assert (code, states) == (3, ["S"] * 3) and not os.path.exists("warned"), (code, states)
+        report = json.load(open("r.json"))
+        assert [share["name"] for share in report["shares"]] == ["boss"], report
+        assert report["stops"] == report["pauses"] == [], report
+        os.remove("log")
+
+
+def test_a_warning_that_comes_with_the_last_stop_still_runs_it():
+    script = "sleep 0.5; echo $TREECAP_HARD_KIB > log # token"
+    options = "--hard 1K --grace 0s --report r.json"
+    _, errors = run(script, "time.sleep(60)", options, code=124)
+    assert open("log").read() == "1\n"
+    assert "token" not in errors + open("r.json").read(), errors
+
+
+def test_it_gets_no_other_descriptor_and_the_command_no_new_one():
+    reader, writer = os.pipe()
+    boss = "hold(80); print(logged(1), sorted(map(int, os.listdir('/proc/self/fd'))))"
+    output, _ = run("fds=$(cd /proc/self/fd; echo *); echo $fds > log", boss, pass_fds=[writer])
+
+    # Each listing also has the descriptor that it's read by.
+    assert output == f"['0 1 2 3'] {sorted([0, 1, 2, 3, writer])}\n", output
+    os.close(reader)
+    os.close(writer)
+
+
+def test_signals_to_a_process_group_do_not_pass_between_it_and_the_run():
+    boss = """
+signal.signal(signal.SIGINT, signal.SIG_IGN)
+os.killpg(0, signal.SIGINT)
+hold(80); logged(1); warn_again(); print(logged(2))
+"""
+    output, _ = run("echo warned >> log; kill -KILL 0", boss, start_new_session=True)
+    assert output == "['warned', 'warned']\n", output
+
+
+def start_and_find_launcher(boss, options=OPTIONS):
+    """Returns after the first warning's script. The boss goes on once it's sent a line."""
+    boss = "hold(80); print(*logged(1), flush=True); input()\n" + boss
+    process = start("echo $$ $PPID >> log # token", boss, options, stdin=subprocess.PIPE)
+    shell, launcher = map(int, process.stdout.readline().split())
+    wait_until(lambda: state_of(shell) == "X")  # It isn't left a zombie.
+    return process, launcher
+
+
+def test_the_launcher_ends_even_if_treecap_is_killed():
+    process, launcher = start_and_find_launcher("")
+    process.kill()
+    finish(process, -signal.SIGKILL)
+    wait_until(lambda: not is_running(launcher))
+
+
+def test_a_shell_that_cannot_start_is_announced_once_and_tried_again():
+    boss = "warn_again(); logged(1); warn_again(); print(len(logged(1)), flush=True); input()\n"
+    process, launcher = start_and_find_launcher(boss + "warn_again(); print(len(logged(2)))")
+    limits = resource.prlimit(launcher, resource.RLIMIT_NOFILE)
+    resource.prlimit(launcher, resource.RLIMIT_NOFILE, (3, limits[1]))
+    print(file=process.stdin, flush=True)
+    assert process.stdout.readline() == "1\n"
+    resource.prlimit(launcher, resource.RLIMIT_NOFILE, limits)
+    output, errors = finish(process, 0, input="\n")
+    assert output == "2\n" and errors.count("soft ceiling") == 4, (output, errors)
+    assert errors.count("can't start /bin/sh") == 1 and "token" not in errors, errors
+
+
+def test_a_launcher_that_was_killed_is_announced_once():
+    boss = "warn_again(); logged(1); warn_again(); logged(1); sys.exit(7)"
+    process, launcher = start_and_find_launcher(boss, OPTIONS + " --pause-at 1G")
+    os.kill(launcher, signal.SIGKILL)
+    _, errors = finish(process, 7, input="\n")
+    assert (errors.count("soft ceiling"), errors.count("can't start /bin/sh")) == (3, 1), errors
+
+
+def test_a_launcher_that_is_stuck_does_not_delay_a_stop():
+    boss = "warn_again(); hold(200); time.sleep(60)"
+    process, launcher = start_and_find_launcher(boss, "--hard 200M --soft 50M --interval 20ms")
+    os.kill(launcher, signal.SIGSTOP)
+    try:
+        print(file=process.stdin, flush=True)
+        assert process.wait(PATIENCE / 2) == 124
+    finally:
+        os.kill(launcher, signal.SIGCONT)
+    wait_until(lambda: len(open("log").readlines()) == 2)
+
+
 run_tests(globals())
+
+# The same holds when treecap is left a child, and so hands the run to a copy of itself.
+harness.leave_the_program_a_child()
+test_nothing_that_it_starts_is_counted_signaled_or_waited_for()
+test_it_runs_once_for_each_warning()
