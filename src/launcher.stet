@@ -13,9 +13,25 @@ pub data Launcher { script: Text, hard_kib: Int }
 
 // Starts the script for each line of standard input, and leaves any that outlast it to run on.
 pub fn Launcher.serve(self) {
+  // Each request that it reads gets one try, with that total, and nothing else is started.
+  claim if succeeds {
+    Launcher.start_script.calls.size == next_request.calls.size - 1
+  }
+
+  claim before Launcher.start_script(_, total_kib, _) {
+    last next_request returned some(request)
+      and request == total_kib
+      and Launcher.start_script.calls.size == next_request.calls.size - 1
+  }
+
+  claim never uses Exec.spawn except [Launcher.start_script]
+  claim Notices.add.calls.size <= 1
+
   var requests = io.stdin(), notices = Notices.open()
   var running = List<ChildId>(), has_complained = false
   while next_request(edit requests, edit running) is some(total_kib) {
+    invariant Notices.add.calls.size == if has_complained { 1 } else { 0 }
+
     child = @start_script(total_kib, notices.stream) catch problem {
       if not has_complained {
         notices.add("can't start /bin/sh for --on-warn: {problem.why}")
@@ -48,6 +64,8 @@ fn next_request(edit requests: io.Reader, edit running: List<ChildId>) -> Text? 
 data NotStarted { why: Text }
 
 fn Launcher.start_script(self, total_kib: Str, standard_error: net.ConnId?) -> ChildId {
+  claim exec.start_detached.calls.size <= 1
+
   output = standard_error else fail NotStarted { why: "standard error can't be opened" }
   options = exec.Start {
     input: :discard,

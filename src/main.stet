@@ -30,6 +30,10 @@ claim never uses Tree.kill_orphans except [watch.run]
 claim never uses Exec.signal except [Job.forward]
 claim never uses Exec.signal_adopted except [Tree.kill_orphans]
 
+// Only the watch asks for the --on-warn script.
+claim never uses Tree.request_script except [watch.run]
+claim never uses Hook.request except [Tree.request_script]
+
 // These follow timeout(1), and leave the usual codes to the command.
 const main_stopped_code: u8 = 124
 const own_failure_code: u8 = 125
@@ -146,6 +150,16 @@ fn run(options: Options) -> u8 {
       and last Exec.unreaped returned :ok(exited)
       and exited.is_empty()
       and any Process.pid() returned pid { pid != 1 }
+  }
+
+  // Once it adopts orphans, it starts only the command or the copy that will. So nothing that a
+  // script leaves running can be handed to it.
+  claim never uses Exec.spawn except [Job.start, Hook.start]
+  claim before Hook.start(_) { Exec.adopt_orphans never called }
+
+  // The launcher has the user's script and ceiling, and there's none without --on-warn.
+  claim before Hook.start(launcher) {
+    options.on_warn == launcher.script and launcher.hard_kib == options.hard.kib
   }
 
   // Otherwise a helper could leave the tree by outliving its parent.

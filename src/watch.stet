@@ -51,6 +51,11 @@ pub fn run(config: Config) -> History {
   claim before Tree.signal(id, _) { was_sampled(id) }
   claim before Tree.warn(id, _) { was_sampled(id) }
 
+  // Every warning and every request for the script is in `measure`, which pairs them.
+  claim never uses Tree.warn except [Watch.warn]
+  claim never uses Watch.warn except [Watch.measure]
+  claim never uses Tree.request_script except [Watch.measure]
+
   // A process is paused only if the user asked for pausing, and the latest sample shows it to be an
   // expendable helper.
   claim before Tree.suspend(id) { config.pausing is not none and is_expendable_now(id) }
@@ -171,14 +176,20 @@ fn Watch.check(edit self, limits: Limits) {
   // Processes are read one at a time, so a sample can add up sizes that were never held together.
   // An excess has to show in a second sample, taken at once.
   if @propose_stop(limits) is not none and @propose_stop(limits) is some(stop) {
+    prove pauser.keeps_count(@pauser, old @pauser)
     @stop(stop)
   } else {
+    prove pauser.keeps_count(@pauser, old @pauser)
     _ = Tree.let_run(@config.interval)
   }
 }
 
 // Takes a sample, and returns the stop that it calls for.
 fn Watch.propose_stop(edit self, limits: Limits) -> Stop? {
+  claim pauser.keeps_count(@pauser, old @pauser)
+  claim is_sampled_since(@latest, old @latest)
+  claim @unstoppable == old @unstoppable
+
   sample = try @measure()
   verdict = try policy.choose_victim(sample, limits, @unstoppable)
   Stop { verdict, total_kib: sample.total_kib() }
@@ -396,6 +407,8 @@ fn Watch.kill(edit self, targets: [Member]) {
   claim pauser.keeps_count(@pauser, old @pauser)
   claim before Tree.resume(id) { pauser.was_paused(id, old @pauser) }
   claim before Tree.suspend(id) { (old @pauser).pausing is not none and is_expendable_now(id) }
+  claim is_sampled_since(@latest, old @latest)
+  claim every Tree.signal(id, _) returned _ { targets.any(target => target.id == id) }
 
   killed = @send_to_each(targets, :kill)
   survivors = @wait_for(killed, kill_timeout)
@@ -447,6 +460,7 @@ fn Watch.wait_for(
 // Returns the targets that the signal reached.
 fn Watch.send_to_each(edit self, targets: [Member], force: Force) -> List<Member> {
   claim before Tree.signal(id, _) { targets.any(target => target.id == id) }
+  claim every Tree.signal(id, _) returned _ { targets.any(target => target.id == id) }
   claim every Tree.signal(id, _) returned answer {
     if answer is :sent { result.any(target => target.id == id) }
   }
@@ -483,6 +497,21 @@ fn Watch.measure(edit self) -> Sample? {
   claim pauser.keeps_count(@pauser, old @pauser)
   claim before Tree.resume(id) { pauser.was_paused(id, old @pauser) }
   claim before Tree.suspend(id) { (old @pauser).pausing is not none and is_expendable_now(id) }
+
+  // The script is asked for once with a warning, and never without one. It gets the sample's total.
+  claim Tree.request_script.calls.size == Watch.warn.calls.size
+  claim Watch.warn.calls.size
+    == if result is some(sample)
+        and (old @alarm).is_armed
+        and total_of(sample) > (old @alarm).soft {
+          1
+        } else {
+          0
+        }
+
+  claim before Tree.request_script(total_kib) {
+    last Tree.measure returned :measured(sample) and total_kib == total_of(sample)
+  }
 
   if Tree.was_asked_to_end() { @pauser.end() }
   problem = match Tree.measure() {
