@@ -71,5 +71,5 @@ None.
 - Each run has a session of its own. So Ctrl-C doesn't reach it, its `kill 0` reaches nothing else, and it can't open /dev/tty.
 - Neither `--wait` nor the leftovers' grace period waits for it, and it runs on after treecap has exited.
 - The scripts' parent is a launcher: a copy of treecap, which `ps` names `exe`. It's started before the command, outside the tree, and ends when treecap does.
-- The first time that the shell can't be started is announced, and it's tried again at each later warning. A launcher that didn't start, or was killed, is announced once at the next warning, and isn't replaced.
+- The first time that the shell can't be started is announced, and it's tried again at each later warning. A launcher that didn't start, or was killed, is announced once at the next warning, and isn't replaced. One that something has suspended catches up when it's resumed, unless its pipe has filled, which is announced in the same way.
 - Messages and reports never show the script. What the shell itself prints, as for a syntax error, is the script's own output.
