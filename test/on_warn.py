@@ -84,9 +84,11 @@ def test_a_slow_one_does_not_delay_a_stop():
     script = """echo began >> log
         for i in $(seq 600); do [ -e go ] && break; sleep .05; done
         echo ended >> log"""
+
+    # The fork comes first. A sample during a later one could read low, and bring a second warning.
     boss = """
-hold(80); logged(1)
-pid = helper("hog", then=lambda: hold(200))
+pid = helper("hog", then=lambda: (logged(1), hold(200)))
+hold(80)
 print(os.waitstatus_to_exitcode(os.waitpid(pid, 0)[1]), lines())
 open("go", "w").close()
 print(logged(2))
