@@ -72,3 +72,74 @@ README.md said more than the claims in these places, and is corrected:
 - That each request for the script gets one try. The claims allow a try that starts nothing.
 - Who joins the line. No claim says that only those in the line are paused.
 - That sampling goes on, and that each paused helper is sent SIGCONT. Neither covers a treecap that's suspended or killed, and nothing proves that a sample is accurate or that a paused job finishes (bugs 1 to 5).
+
+## 2027-01-06, at b4cfbaa
+A second review, on real processes, of what the first left out. These were right: finding the command in PATH, arguments that look like options, a name with control characters, a pattern against 100,000 arguments, reports to a pipe and to standard output, the script's output into a slow pipe, option errors (none showed the script), a terminal that closes, helpers under `strace -f`, 30 helpers that map one file, threads that spawn while others map memory, orphans that end along with the main process, a paused `go build`, and 22,000 samples with treecap staying near 3 MiB. I didn't try other users, processes that can't be inspected, a lowered `oom_score_adj`, containers or swap.
+
+`./hog` is as above.
+
+### Bugs, worst first
+**1. A helper that keeps forking stays at twice the hard ceiling, and nothing is stopped.** Run `treecap --hard 1G sh -c 'python3 g.py; echo rc=$?'`, where g.py grows while it forks short-lived workers:
+
+    import os, signal, time
+    signal.signal(signal.SIGCHLD, signal.SIG_IGN)
+    x = []
+    for i in range(1000):
+        if i < 400: x.append(b"x" * (5 << 20))
+        if not os.fork(): time.sleep(.1); os._exit(0)
+    print("finished", flush=True); os._exit(0)
+
+- Right: a stop soon after 1 GiB. By rule 4, a tree that stays over the hard ceiling loses a process, and this one holds 2,000 MiB for about the last 10 s of its 20 (`AnonPages` in /proc/meminfo agreed). README.md admits low totals during forks, but not that the ceiling then goes unenforced.
+- Seen: `finished`, `rc=0` and no stop for the ceiling, in 4 runs of 4. Three reported a peak under the ceiling. One of those, with 783.1 MiB, never even warned.
+- It's stopped at 1.0 GiB if a sleep replaces the fork, and at 1.1 GiB if it's the main process.
+
+**2. One signal to the job reaches the command twice, which cuts its cleanup short.** In an interactive bash, type this, and the `kill` a second later:
+
+    cat > c.py <<'END'
+    import time
+    try: time.sleep(9)
+    finally: time.sleep(.5); print("cleaned up")
+    END
+    treecap --hard 1G python3 c.py &
+    kill -INT %1
+
+- Right: `cleaned up`, as without treecap. One signal was sent, and README.md itself treats getting Ctrl-C twice as a harm.
+- Seen: no `cleaned up`. With `killpg` from a script, as a CI runner cancels a job, the cleanup finished in 0 runs of 10, and in 10 of 10 without treecap.
+- A command that counts its signals got two SIGTERMs from `kill %1`, and two from `timeout` in 2 runs of 3. With `2> >(cat)`, which brings in the second copy, it got three from one `killpg`.
+
+**3. A kept leftover gets no grace period if another leftover is over the ceiling.**
+
+    treecap --hard 100M --keep perl sh -c "perl -E 'sleep 1; say q(saved)' & ./hog 300 9 &"
+
+- Right: `saved`. NOTES.md gives leftovers, "kept ones included", one grace period to finish, with no exception. Stopping `hog` alone would have met the ceiling.
+- Seen: both were stopped at once, the 4 MiB `perl` too, as "it has outlived the main process". Its output was lost, and the exit code was 0. With `./hog 50 9`, it prints `saved`.
+
+**4. Pausing ends a helper that gdb runs.** This is kin to the first review's bugs 2 and 3.
+
+    treecap --hard 1G --pause-at 50M sh -c './hog 80 2 A & gdb -batch -ex run --args ./hog 60 2 B; wait'
+
+- Right: `A` and `B`, as without `--pause-at`. README.md warns that a parent can see a pause, but says that the build "runs slower but finishes".
+- Seen: gdb says `Program received signal SIGSTOP` and quits, and `B` never comes. The report has one pause and no stop, and the exit code is 0.
+
+**5. A command that was to ignore SIGPIPE dies of it.**
+
+    trap '' PIPE
+    treecap --hard 1G sh -c 'sleep .3; echo progress; echo saved >&2' | true
+
+- Right: a write error, `saved` and exit code 0, as without treecap. The caller chose that a closed pipe shouldn't end the command, and an ignored SIGINT, SIGTERM or SIGALRM does stay ignored.
+- Seen: no `saved`, and exit code 141. The command's `SigIgn` in /proc shows that SIGXFSZ and SIGCHLD are reset too.
+
+**6. The default warning hangs a main process that has called `ptrace(PTRACE_TRACEME)`,** as some programs do to detect a debugger. Run `treecap --hard 100M ./tm`, where `tm` makes that call, takes 90 MiB and sleeps for 1 s.
+
+- Right: a warning, and exit code 0 after a second. NOTES.md says that a process that doesn't expect SIGURG ignores it.
+- Seen: the warning, and then nothing until I killed treecap after 5 s.
+
+### Gaps for the owner to decide
+I saw each of these. None breaks the letter of README.md or NOTES.md.
+- **`--keep SCRIPT` silently misses many scripts.** `--keep save_results.pl` kept `./save_results.pl`. Renamed, and with `--keep save_all_results.pl`, the same script was the victim. Its name is cut to 15 bytes, and "its program's file name" means the interpreter's. A script with `#!/usr/bin/env python3` is missed even with a short name. `'*save_all_results.pl*'` works.
+- **Pausing makes a worker pool take minutes.** A `multiprocessing.Pool` of eight 50 MiB workers did 80 short jobs in 1.2 s. With `--hard 1G --pause-at 300M` it took 211 s, one `--turn` for each paused worker, and the peak was the same.
+- **Each grace period allows another tenth of growth.** Thirty helpers that each grow to 400 MiB peaked at 4.3 GiB under `--hard 4G`, and at 7.8 GiB if they ignored SIGTERM.
+- **A handler doesn't make a warning safe.** `--warn-signal usr2` crashed Java 17 with SIGSEGV. `usr1` made Node open its debugger on port 9229, through which a local user could run code. README.md names only bash.
+- **SIGTERM doesn't shorten the leftovers' grace period.** With `--grace 15s` and a leftover `sleep`, treecap ran on for 14 s after it.
+- **`--wait` can outlast the tree by an interval.** With `--interval 10s`, a helper that ran for 0.5 s held treecap for 10 s.
+- **A command that suspends itself doesn't give the shell back.** In `treecap --hard 1G node`, it took a second Ctrl-Z.
