@@ -1,0 +1,46 @@
+#!/usr/bin/env python3
+"""Real processes that keep forking short-lived workers are charged for what they hold."""
+import subprocess
+
+from harness import PROGRAM, finish, peak_of, run, run_tests
+
+GROW = """
+import os, signal, time
+signal.signal(signal.SIGCHLD, signal.SIG_IGN)
+held, deadline = [], time.time() + 30
+while time.time() < deadline:
+    if len(held) < 400: held.append(b'x' * (5 << 20))
+    if not os.fork():
+        time.sleep(.1)
+        os._exit(0)
+print('finished', flush=True)
+os._exit(0)
+"""
+
+STEADY = """
+import os, time
+held = b'x' * (1000 << 20)
+deadline = time.time() + 3
+while time.time() < deadline:
+    pid = os.fork()
+    if not pid: os._exit(0)
+    os.waitpid(pid, 0)
+    time.sleep(.03)
+print(len(open('log').readlines()))
+"""
+
+
+def test_a_helper_that_grows_while_it_forks_is_stopped():
+    output, errors = run("--hard 1G", "sh", "-c", 'python3 -c "$0"; echo rc=$?', GROW)
+    assert output == "rc=143\n" and "stopping" in errors, (output, errors)
+    assert 1024 < peak_of(errors)[0] < 1500, errors
+
+
+def test_a_steady_process_that_forks_is_warned_once():
+    options = "--hard 2G --soft 900M --interval 20ms --on-warn".split()
+    command = [PROGRAM, *options, "echo warned >> log", "python3", "-c", STEADY]
+    output, _ = finish(subprocess.Popen(command, stdout=subprocess.PIPE, text=True), 0)
+    assert output == "1\n", output
+
+
+run_tests(globals())
