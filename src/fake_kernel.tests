@@ -15,6 +15,7 @@ pub data Task {
   maps_common_pages: Bool = false,
   has_called_exec: Bool = true,
   is_vforked: Bool = false,  // It has no pages of its own, and runs in its parent's address space.
+  workers: Int = 0,  // forks that share all of its pages, and are too brief for a listing to show
 }
 
 fn Task.resident_pages(self) -> Int {
@@ -48,8 +49,17 @@ fn FakeKernel.address_space_of(self, task: Task) -> Task {
 }
 
 fn FakeKernel.pss_of(self, space: Task) -> Int {
-  users = @tasks.count(task => task.maps_common_pages)
-  4 * space.private_pages + if space.maps_common_pages { 4 * common_pages / users } else { 0 }
+  common = if space.maps_common_pages { 4 * common_pages / @users_of_common_pages() } else { 0 }
+  4 * space.private_pages / (1 + space.workers) + common
+}
+
+fn FakeKernel.users_of_common_pages(self) -> Int {
+  @tasks.filter(task => task.maps_common_pages).sum(task => 1 + task.workers)
+}
+
+fn FakeKernel.shared_kib_of(self, space: Task) -> Int {
+  if space.workers > 0 { return 4 * space.resident_pages() }
+  if space.maps_common_pages and @users_of_common_pages() > 1 { 4 * common_pages } else { 0 }
 }
 
 fn FakeKernel.anonymous_kib_of(self, space: Task) -> Int {
@@ -87,7 +97,8 @@ fn FakeKernel.contents(self, path: Str) -> Text? {
       resident_pages: space.resident_pages(),
     )
     "statm" => "9000 {space.resident_pages()} 0 121 0 76 0"
-    "smaps_rollup" => rollup(@pss_of(space), anonymous: @anonymous_kib_of(space))
+    "smaps_rollup" =>
+      rollup(@pss_of(space), anonymous: @anonymous_kib_of(space), shared_kib: @shared_kib_of(space))
     "oom_score" => if task.is_vforked { "0\n" } else { "666\n" }
     else => none
   }

@@ -15,14 +15,16 @@ pub fn stat_line(
     + "{pid} 2654208 {resident_pages} 18446744073709551615 1 2 3 0 0 0 0 0 {handled_signals} 1 0 0 17 0\n"
 }
 
-pub fn rollup(pss: Int, swap_pss: Int = 0, anonymous: Int = 0) -> Text {
+pub fn rollup(pss: Int, swap_pss: Int = 0, anonymous: Int = 0, shared_kib: Int = 0) -> Text {
   """
     55ee64ac9000-7ffcea6f0000 ---p 00000000 00:00 0                          [rollup]
     Rss:              900000 kB
     Pss:                 {pss} kB
     Pss_Dirty:           112 kB
+    Shared_Clean:          0 kB
+    Shared_Dirty:        {shared_kib} kB
     Anonymous:           {anonymous} kB
-    Swap:             800000 kB
+    Swap:                  {swap_pss * 2} kB
     SwapPss:               {swap_pss} kB
     """
 }

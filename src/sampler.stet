@@ -41,6 +41,13 @@ pub fn Sampler.measure(edit self, main_pid: Int?) -> Sample {
     every member in result.members { (member.role is :main) == (member.id.pid == main_pid) }
   }
 
+  // However its forks come and go, the tree has at least what any one process holds.
+  claim if succeeds {
+    every holder in result.members {
+      holder.anonymous_kib <= result.members.sum(member => member.kib)
+    }
+  }
+
   // Every other role is the one that the user's ranking gives.
   claim @ranking == old @ranking
   claim if succeeds {

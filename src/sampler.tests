@@ -213,6 +213,15 @@ test "in any family, the main process's own limit divides only the pages that ar
 type ReadCount = Int where 0 <= it < 40
 type Releases = List<(ReadCount, u8, Release)> where it.size <= 8
 
+// They come after the next sample's listing, which takes a read for each task.
+fn FakeKernel.schedule(edit self, releases: Releases) {
+  @events = releases.map(((read, choice, release)) => Event {
+    read: @read_count + @tasks.size + read,
+    pid: @tasks[Int(choice) % @tasks.size].pid,
+    release,
+  })
+}
+
 test "pages that are let go during a sample are never counted twice, and hide no private ones" (
   births: Births,
   releases: Releases,
@@ -220,14 +229,30 @@ test "pages that are let go during a sample are never counted twice, and hide no
   var sampler = Sampler(own_pid, 4096, Ranking {})
   family = family_of(births)
   Fs.tasks = family
-
-  // They come after the listing, which takes a read for each task.
-  Fs.events = releases.map(((read, choice, release)) => Event {
-    read: Fs.read_count + family.size + read,
-    pid: family[Int(choice) % family.size].pid,
-    release,
-  })
-
+  Fs.schedule(releases)
   total = sampler.measure(11).total_kib()
   expect 4 * Fs.tasks.sum(task => task.private_pages) <= total <= used_kib(family)
+}
+
+type Workers = Int where 0 <= it <= 3
+
+test "workers that a sample misses hide no anonymous memory, and none is counted twice" (
+  births: Births,
+  workers: [Workers; 8],
+  releases: Releases,
+  was_seen_before_forking: Bool,
+) with Fs = FakeKernel { are_common_pages_anonymous: true } {
+  var sampler = Sampler(own_pid, 4096, Ranking {})
+  family = family_of(births)
+  Fs.tasks = family
+  if was_seen_before_forking { _ = sampler.measure(11) }
+  for at, edit task in Fs.tasks { task.workers = workers[at] }
+  Fs.schedule(releases)
+  total = sampler.measure(11).total_kib()
+  expect total <= used_kib(family)
+
+  // The tasks that are left have held these pages throughout.
+  for task in Fs.tasks { expect total >= used_kib([task]) }
+  known = Fs.tasks.filter(task => was_seen_before_forking or task.has_called_exec)
+  expect total >= 4 * known.sum(task => task.private_pages)
 }

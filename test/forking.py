@@ -2,20 +2,23 @@
 """Real processes that keep forking short-lived workers are charged for what they hold."""
 import subprocess
 
-from harness import PROGRAM, finish, peak_of, run, run_tests
+from harness import PROGRAM, finish, peak_of, python, run, run_tests
 
-GROW = """
+
+def grower(mib, worker_seconds):
+    return f"""
 import os, signal, time
 signal.signal(signal.SIGCHLD, signal.SIG_IGN)
 held, deadline = [], time.time() + 30
 while time.time() < deadline:
-    if len(held) < 400: held.append(b'x' * (5 << 20))
+    if len(held) < {mib // 5}: held.append(b'x' * (5 << 20))
     if not os.fork():
-        time.sleep(.1)
+        time.sleep({worker_seconds})
         os._exit(0)
 print('finished', flush=True)
 os._exit(0)
 """
+
 
 STEADY = """
 import os, time
@@ -31,7 +34,7 @@ print(len(open('log').readlines()))
 
 
 def test_a_helper_that_grows_while_it_forks_is_stopped():
-    output, errors = run("--hard 1G", "sh", "-c", 'python3 -c "$0"; echo rc=$?', GROW)
+    output, errors = run("--hard 1G", "sh", "-c", 'python3 -c "$0"; echo rc=$?', grower(2000, 0.1))
     assert output == "rc=143\n" and "stopping" in errors, (output, errors)
     assert 1024 < peak_of(errors)[0] < 1500, errors
 
@@ -41,6 +44,19 @@ def test_a_steady_process_that_forks_is_warned_once():
     command = [PROGRAM, *options, "echo warned >> log", "python3", "-c", STEADY]
     output, _ = finish(subprocess.Popen(command, stdout=subprocess.PIPE, text=True), 0)
     assert output == "1\n", output
+
+
+def test_helpers_that_pass_the_ceiling_only_together_lose_one_of_them():
+    # Each helper either runs a program of its own, or is only a fork of the main process.
+    for begin in ["os.execvp('python3', ['python3', '-c', work])", "exec(work)"]:
+        script = f"""
+work = {grower(600, 0.02)!r}
+for _ in range(2):
+    if os.fork() == 0: {begin}
+sys.exit(os.wait()[1])
+"""
+        _, errors = run("--hard 1G --grace 1s", *python(script), code=15)
+        assert 1024 < peak_of(errors)[0] < 1300, errors
 
 
 run_tests(globals())
