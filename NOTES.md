@@ -7,7 +7,7 @@ None.
 1. My main process is stopped only when it has passed its own limit, or the tree is over the hard ceiling and no expendable helper remains.
 2. While my command runs, a helper is stopped only when the tree is over the hard ceiling. Helpers go in the order that I ranked them, the largest first within a rank, and never one that I asked to keep.
 3. After each stop, memory is measured again before another victim is chosen.
-4. A tree that stays over the hard ceiling loses a process, even if that process ignores SIGTERM or has left its parent.
+4. A tree that stays over the hard ceiling loses a process, even if that process ignores SIGTERM, has left its parent or keeps forking. That goes by what samples show, and a total is never less than the anonymous memory that any one process held throughout its sample.
 5. The shares in the report add up exactly to the peak, and the peak is the largest total that was sampled.
 6. A process that my command didn't start is never counted or signaled. That includes the `--on-warn` script, and all that it starts.
 7. A warning is never sent to a process that would die for lack of a handler.
@@ -25,6 +25,7 @@ None.
 - A process that this user can't inspect, such as a set-id one, is charged for all of its resident pages, and the report marks it. So two that share 100 MiB count as 200 MiB. A main process's own limit then goes by that charge.
 - A child that's still in its parent's address space, between vfork and exec, is charged nothing. A forked child can be mistaken for one only if it has its parent's exact page counts and an OOM score of 0, as with an `oom_score_adj` of -1000, or with under 0.1% of the RAM before Linux 5.9.
 - A process that ends while a sample is being taken is charged nothing in it, and one that shrinks is read again and charged the smaller amount.
+- If the shares have less anonymous memory than the processes are known to have taken for themselves, the rest is added to theirs, the largest first. What they still lack of any one process's anonymous memory is added to that one's. Reports and the choice of a victim go by those shares.
 - A limit is passed only by going above it, and a stop needs two samples in a row that call for one, both taken after the last stop. So the peak may be above the ceiling although nothing was stopped.
 - A helper that the user didn't rank is expendable, after all the ranked ones. The ranking holds even when a stream of first-ranked helpers shields a larger one.
 - Of two helpers with the same rank and size, the younger goes first. `--keep` wins over `--expend`.

@@ -77,10 +77,12 @@ pub fn arguments(pid: Int) -> List<Text> {
   line.utf8_lossy().trim_suffix("\0").split('\0').map(argument => copy argument)
 }
 
-// Two measures of the pages that a process uses in RAM. Each also has its share of those in swap.
+// Measures of the pages that a process uses in RAM. The first two also have its share of those in
+// swap, and the last has all of them.
 pub data Usage {
-  proportional_kib: Kib,  // its share of every page
-  anonymous_kib: Kib,     // the whole of each anonymous page
+  proportional_kib: Kib,      // its share of every page
+  anonymous_kib: Kib,         // the whole of each anonymous page
+  shared_anonymous_kib: Kib,  // the most of those that another process can have too
 }
 
 // Returns none if the process has let go of its memory. Fails with :denied if this user may not
@@ -195,9 +197,12 @@ fn number_field(fields: [[u8]], position: Int) -> Int? { (try fields.get(positio
 
 fn parse_rollup(rollup: Str) -> Usage? {
   swapped = try rollup_field(rollup, "SwapPss:")
+  anonymous = try rollup_field(rollup, "Anonymous:")
+  shared = (try rollup_field(rollup, "Shared_Clean:")) + (try rollup_field(rollup, "Shared_Dirty:"))
   Usage {
     proportional_kib: try Kib.of((try rollup_field(rollup, "Pss:")) + swapped),
-    anonymous_kib: try Kib.of((try rollup_field(rollup, "Anonymous:")) + swapped),
+    anonymous_kib: try Kib.of(anonymous + swapped),
+    shared_anonymous_kib: try Kib.of(min(shared, anonymous) + (try rollup_field(rollup, "Swap:"))),
   }
 }
 

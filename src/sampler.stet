@@ -1,7 +1,8 @@
 // Measures the tree, so that each page is counted once however many processes use it.
 import io
+import ./charge { Charge, make_up_for_missed_forks }
 import ./lineage { Lineage }
-import ./procfs { Malformed, Stat }
+import ./procfs { Malformed, Stat, Usage }
 import ./ranking { Ranking }
 import ./sample { Kib, Member, ProcessId, Role, Sample }
 
@@ -10,6 +11,7 @@ pub type Sampler {
   page_bytes: Int,
   ranking: Ranking,
   command_lines: Map<ProcessId, List<Text>> = Map(),  // of the helpers in the last sample
+  inherited: Map<ProcessId, Kib> = Map(),  // the least that each process has been seen to share
 }
 
 // With another PID namespace's /proc, a stranger's descendants would be taken for the tree.
@@ -60,11 +62,11 @@ pub fn Sampler.measure(edit self, main_pid: Int?) -> Sample {
   }
 
   processes = @lineage.find_members(procfs.processes())
-  readings = processes.map(process => @charge_for(process))
+  charges = @charges_for(processes)
 
   var members = List<Member>(), command_lines = Map<ProcessId, List<Text>>()
   for at, process in processes {
-    charge = @confirm(process, readings[at])
+    charge = charges[at]
     role: Role = if process.id.pid == main_pid {
       :main
     } else {
@@ -95,7 +97,24 @@ fn Sampler.arguments_of(self, id: ProcessId) -> List<Text> {
   if shown.is_empty() and @command_lines.get(id) is some(earlier) { earlier } else { shown }
 }
 
-data Charge { kib: Kib, anonymous_kib: Kib = 0, is_estimate: Bool = false }
+fn Sampler.charges_for(edit self, processes: [Stat]) -> List<Charge> {
+  claim @ranking == old @ranking
+  claim if succeeds {
+    result.size == processes.size
+      and every holder in result { holder.anonymous_kib <= result.sum(charge => charge.kib) }
+  }
+
+  readings = processes.map(process => @charge_for(process))
+  var charges = List<Charge>(), inherited = Map<ProcessId, Kib>()
+  for at, process in processes {
+    charges.push(@confirm(process, readings[at]))
+    if readings[at].inherited_kib is some(kib) { inherited[process.id] = kib }
+  }
+
+  @inherited = inherited
+  make_up_for_missed_forks(edit charges)
+  charges
+}
 
 fn Sampler.charge_for(self, process: Stat) -> Charge {
   if borrows_parents_memory(process) { return Charge { kib: 0 } }
@@ -108,7 +127,18 @@ fn Sampler.charge_for(self, process: Stat) -> Charge {
   // A process that is exiting has no address space, but stays in the tree until its pages are
   // freed.
   usage = measured else return Charge { kib: 0 }
-  Charge { kib: usage.proportional_kib, anonymous_kib: usage.anonymous_kib }
+  Charge {
+    kib: usage.proportional_kib,
+    anonymous_kib: usage.anonymous_kib,
+    inherited_kib: @most_inherited_by(process, usage),
+  }
+}
+
+// A process gets its parent's pages only as it's forked, and gives them all up at exec. One that it
+// has since been seen to have to itself is its own, whoever shares it now.
+fn Sampler.most_inherited_by(self, process: Stat, usage: Usage) -> Kib {
+  if process.has_called_exec { return 0 }
+  min(usage.shared_anonymous_kib, @inherited.get(process.id) else usage.shared_anonymous_kib)
 }
 
 // Processes are read one at a time, so one that lets go of shared pages after it was read leaves
@@ -121,7 +151,12 @@ fn Sampler.confirm(self, listed: Stat, reading: Charge) -> Charge {
   // A count of 0 says nothing, since it's also what shows once the first thread has exited.
   if 0 < listed.resident_pages <= current.resident_pages { return reading }
   second = @charge_for(current)
-  if second.kib < reading.kib { second } else { reading }
+  smaller = if second.kib < reading.kib { second } else { reading }
+  Charge {
+    ..smaller,
+    anonymous_kib: min(reading.anonymous_kib, second.anonymous_kib),
+    inherited_kib: reading.inherited_kib,
+  }
 }
 
 // Between vfork (or posix_spawn) and exec, a child runs in its parent's address space, and /proc

@@ -253,6 +253,13 @@ test "workers that a sample misses hide no anonymous memory, and none is counted
 
   // The tasks that are left have held these pages throughout.
   for task in Fs.tasks { expect total >= used_kib([task]) }
-  known = Fs.tasks.filter(task => was_seen_before_forking or task.has_called_exec)
+
+  // Nothing shows which of a fork's pages are its own if it has let go of some since it was seen.
+  known = Fs.tasks.filter(task => {
+    task.has_called_exec
+      or (was_seen_before_forking
+        and task.maps_common_pages == family[task.pid - 11].maps_common_pages)
+  })
+
   expect total >= 4 * known.sum(task => task.private_pages)
 }

@@ -47,8 +47,9 @@ def test_a_steady_process_that_forks_is_warned_once():
 
 
 def test_helpers_that_pass_the_ceiling_only_together_lose_one_of_them():
-    # Each helper either runs a program of its own, or is only a fork of the main process.
-    for begin in ["os.execvp('python3', ['python3', '-c', work])", "exec(work)"]:
+    # Each helper either runs a program of its own, or is only a fork of the main process. Nothing
+    # shows which pages a fork took before the first sample that has it, so that one waits for it.
+    for begin in ["os.execvp('python3', ['python3', '-c', work])", "time.sleep(1); exec(work)"]:
         script = f"""
 work = {grower(600, 0.02)!r}
 for _ in range(2):
