@@ -1,6 +1,8 @@
 """What the test scripts share. They run the built program, $PROGRAM, in an empty folder."""
 import os
+import pty
 import re
+import select
 import subprocess
 import sys
 import time
@@ -62,6 +64,32 @@ def wait_until(condition):
     while not condition():
         assert time.monotonic() < deadline, "gave up waiting"
         time.sleep(0.01)
+
+
+class Shell:
+    """An interactive bash on a terminal of its own, in which $T is the program."""
+
+    def __init__(self):
+        self.pid, self.terminal = pty.fork()
+        if self.pid == 0:
+            env = {**os.environ, "T": PROGRAM, "HISTFILE": "", "TERM": "dumb"}
+            os.execvpe("bash", ["bash", "--norc", "-i"], env)
+        self.unread = ""
+
+    def type(self, keys):
+        os.write(self.terminal, keys.encode())
+
+    def shows(self, text):
+        """Waits for this text, and passes over all that comes before it."""
+        while text not in self.unread:
+            assert select.select([self.terminal], [], [], PATIENCE)[0], (text, self.unread)
+            self.unread += os.read(self.terminal, 999).decode()
+        self.unread = self.unread.split(text, 1)[1]
+
+    def exit(self):
+        self.type("exit\n")
+        os.waitpid(self.pid, 0)
+        os.close(self.terminal)
 
 
 def leave_the_program_a_child():

@@ -1,10 +1,13 @@
 #!/usr/bin/env python3
 """A signal that's sent once reaches the real command once."""
 import os
+import random
 import signal
+import time
+from subprocess import PIPE
 
 import harness
-from harness import finish, python, run_tests, start
+from harness import Shell, finish, python, run_tests, start
 
 COUNT = """
 wanted = [signal.Signals[sys.argv[1]]]
@@ -29,6 +32,88 @@ def test_a_signal_to_the_job():
 
 def test_a_signal_to_treecap_alone():
     assert [times_received(name, os.kill) for name in ["SIGINT", "SIGTERM"]] == [1, 1]
+
+
+# The main process and a helper each keep the name of every signal that they get. For each line of
+# input, the main process waits for three and then for any repeat, and prints what both have had.
+LISTENER = """
+wanted = {signal.Signals[name] for name in sys.argv[2:]}
+signal.pthread_sigmask(signal.SIG_BLOCK, wanted)
+def received(wait):
+    names = []
+    while info := signal.sigtimedwait(wanted, 0.3 if len(names) >= 3 else wait):
+        names.append(signal.Signals(info.si_signo).name)
+    return sorted(names)
+
+questions, ask = os.pipe()
+if os.fork() == 0:
+    os.close(ask)
+    while os.read(questions, 1): print(*received(0), flush=True)
+    os._exit(0)
+if sys.argv[1] == "leaves": os.setpgid(0, 0)
+print("ready", flush=True)
+for _ in sys.stdin:
+    print(*received(10), flush=True)
+    os.write(ask, b".")
+"""
+
+
+def check_drawn_signals(options, names, main):
+    """Each round sends a few different signals at once, each to the job or to treecap alone."""
+    job = start(options, *python(LISTENER), main, *names, stdin=PIPE, start_new_session=True)
+    job.stdout.readline()
+    draw = random.Random(options + main)
+    for _ in range(6):
+        sends = [(name, draw.choice([os.kill, os.killpg])) for name in draw.sample(names, 3)]
+        print(file=job.stdin, flush=True)
+        for name, send in sends:
+            send(job.pid, signal.Signals[name])
+            time.sleep(draw.choice([0, 0.01, 0.05]))
+        assert job.stdout.readline().split() == sorted(name for name, _ in sends), sends
+        to_all = sorted(name for name, send in sends if send == os.killpg)
+        assert job.stdout.readline().split() == to_all, sends
+    finish(job, 0)
+
+
+def test_any_signals_reach_the_command_once_and_a_helper_only_if_sent_to_the_job():
+    names = ["SIGTERM", "SIGINT", "SIGHUP", "SIGQUIT", "SIGUSR1", "SIGUSR2"]
+    check_drawn_signals("--hard 1G", names, main="stays")
+    check_drawn_signals("--hard 1G --interval 1h", names, main="leaves")
+    check_drawn_signals("--hard 1G --pause-at 1G", ["SIGALRM", "SIGRTMIN", "SIGTERM"], main="stays")
+
+
+def test_a_signal_to_treecap_and_then_to_the_job_as_timeout_sends():
+    def send(pid, number):
+        os.kill(pid, number)
+        os.killpg(pid, number)
+
+    assert times_received("SIGTERM", send) == 1
+
+
+def test_job_control_in_an_interactive_shell():
+    with open("job.py", "w") as job:
+        job.write("import signal, sys\nprint(input().upper(), flush=True)\n" + COUNT)
+    shell = Shell()
+
+    # The command reads the terminal, and so does the other end of its pipe.
+    shell.type("$T --hard 1G python3 job.py SIGINT | (head -n 2; head -n 1 /dev/tty | rev; cat)\n")
+    shell.type("hello\n")
+    shell.shows("ready")
+    shell.type("pager\n")
+    shell.shows("regap")
+    shell.type("\x1a")
+    shell.shows("Stopped")
+    shell.type("kill -KILL %1; wait; echo step$((1))\n")
+    shell.shows("step1")
+
+    shell.type("$T --hard 1G python3 job.py SIGINT\nagain\n")
+    shell.shows("ready")
+    shell.type("\x1a")
+    shell.shows("Stopped")
+    shell.type("bg; sleep 0.3; kill -INT %%; wait; echo step$((1))\n")
+    shell.shows("&\r\n1\r\n")
+    shell.shows("step1")
+    shell.exit()
 
 
 # Whatever runs this script may have left these ignored, which the commands would inherit.
