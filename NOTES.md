@@ -9,7 +9,7 @@ None.
 3. After each stop, memory is measured again before another victim is chosen.
 4. A tree that stays over the hard ceiling loses a process, even if that process ignores SIGTERM, has left its parent or keeps forking. That goes by what samples show, and a total is never less than the anonymous memory that any one process held throughout its sample.
 5. The shares in the report add up exactly to the peak, and the peak is the largest total that was sampled.
-6. A process that my command didn't start is never counted or signaled. That includes the `--on-warn` script, and all that it starts.
+6. A process that my command didn't start is never counted or signaled. That includes the `--on-warn` script, and all that it starts. treecap's own witness is only ended with the run.
 7. A warning is never sent to a process that would die for lack of a handler.
 8. A main process that stays over its own limit is stopped, however many helpers it forks or replaces.
 9. No helper is left paused. Each one that treecap pauses is resumed in its turn, and at the latest before treecap exits, SIGKILL aside. While no file can be opened, a paused helper waits for the next try, since its pid can't be told from a stranger's (rule 6). So it stays paused if that lasts to the end of the run.
@@ -17,9 +17,10 @@ None.
 11. Pausing doesn't change rule 4, or how a victim is chosen. Paused helpers count as any others do.
 12. The `--on-warn` script is started once for each warning, and at no other time.
 13. A script that's slow or fails never delays a stop, and never changes the exit code.
+14. A signal that I send once, to treecap or to its job, reaches my command once, within the limits that README.md gives.
 
 ## Other rules
-- If the shell left treecap a child, as with `2> >(tee log)`, or if it's a container's first process, it hands the run to a second copy of itself, which `ps` names `exe`. The first only passes on signals and the exit code.
+- If the shell left treecap a child, as with `2> >(tee log)`, or if it's a container's first process, it hands the run to a second copy of itself, which `ps` names `exe`. The first only passes on signals and the exit code. Each has a witness, and holds a signal for 50 ms.
 - A process is charged its Pss and its SwapPss, so being swapped out doesn't make a tree look smaller.
 - The main process's own limit is `--hard` unless `--main-limit` is given, lower or higher. For that limit alone, it uses the larger of its share and its Anonymous plus SwapPss, even where forked helpers share them. A stop for that limit gives that amount, in its message and in both reports (as `process.kib` in the JSON).
 - A process that this user can't inspect, such as a set-id one, is charged for all of its resident pages, and the report marks it. So two that share 100 MiB count as 200 MiB. A main process's own limit then goes by that charge.
@@ -38,7 +39,7 @@ None.
 - Helpers that outlive the main process, kept ones included, are stopped unless `--wait` is given. They get one grace period to finish before they're all stopped together. Any that samples miss, or that start after that, get SIGKILL alone. treecap says so if one can't be stopped.
 - Each leftover that a sample showed and a signal then reached is in both reports once, after the other stops, as `outlived_main`. It has its share and the whole tree's total from the last sample before that signal. One that finishes by itself isn't listed, and those that no sample showed are only announced. None of them changes the exit code.
 - `--wait` gives way to that if the main process was stopped, if treecap was sent SIGTERM, SIGINT, SIGHUP or SIGQUIT, or if the kept helpers pass the hard ceiling by themselves in two samples in a row.
-- Those four signals, SIGUSR1 and SIGUSR2 are passed on to the main process. SIGINT and SIGQUIT aren't while it's in a terminal's foreground, since the terminal sends them itself. That goes for one from `kill` too.
+- A signal to the job is still passed on if the main process has left treecap's process group. Whether it's passed on or not, it ends `--wait` and pausing as one to treecap does. One that comes in the instant between the witness's start and the command's is lost.
 - If treecap is sent SIGKILL, only the main process dies with it.
 - A sample that fails doesn't end the run. The first is announced, and the report counts them all. If samples keep failing, the command runs on and no limit is enforced.
 - A command that ends before the first sample has a peak of 0.

@@ -10,6 +10,12 @@ pub fn caught_signals(may_pause: Bool) -> List<SignalKind> {
   SignalKind.all.filter(signal => signal.can_be_received and signal is not (:winch | :cont | :tstp))
 }
 
+// For a shell's `trap`, so that it survives all that this program can.
+pub fn fatal_signal_numbers() -> Text {
+  fatal = caught_signals(may_pause: true).filter(signal => signal is not :chld)
+  fatal.map(signal => "{signal.number}").join(" ")
+}
+
 pub port Inbox {
   next(wait: Duration) within forever -> received(SignalKind) | quiet
 }

@@ -2,9 +2,14 @@
 import exec { Exec }
 import system { FsError }
 import tasks
-import unix { SignalKind }
+import unix { Process, SignalKind }
 import ./inbox { Inbox }
 import ./procfs
+import ./witness { Witness }
+
+// How long a signal is held back to see whether the process group gets it too, as it does when
+// timeout(1) signals its child and then its group.
+const hold_back = 50ms
 
 // How the main process ended.
 pub type Ending = exited(code: u8) | killed(signal: u8)
@@ -27,6 +32,9 @@ pub fn StartError.explanation(self) -> Text {
 
 pub type Job {
   child: exec.Child,
+  witness: Witness?,
+  unhandled: List<SignalKind> = [],
+  witnessed_early: List<SignalKind> = [],  // before this program came to them
   pub readonly ending: Ending? = none,
   pub readonly was_asked_to_end: Bool = false,
 }
@@ -41,28 +49,48 @@ pub fn Job.start(program: Setting, arguments: [Text]) -> Job {
     passes_inherited_fds: true,  // make's jobserver needs them.
   }
 
-  match take exec.start(exec.any_program(program, arguments), options) {
-    :started(child) => Job { child }
-    :not_runnable => fail StartError.not_runnable
-    :failed(cause) => fail StartError.failed(cause)
+  witness = Witness.start()
+  problem: StartError = match take exec.start(exec.any_program(program, arguments), options) {
+    :started(child) => return Job { child, witness }
+    :not_runnable => :not_runnable
+    :failed(cause) => :failed(cause)
   }
+
+  if witness is some(unneeded) { unneeded.end() }
+  fail problem
+}
+
+// Call this when no more signals are to be passed on.
+pub fn Job.finish(self) {
+  if @witness is some(witness) { witness.end() }
 }
 
 pub fn Job.main_pid(self) -> Int? {
   if @ending is none { Exec.pid(@child) } else { none }
 }
 
+// It's a child of this program, but no part of the tree.
+pub fn Job.witness_pid(self) -> Int? { @witness.map(witness => witness.pid()) }
+
 // Passes signals on and reaps orphans for this long, until the main process ends, or until the
 // first request to end.
 pub fn Job.wait(edit self, duration: Duration) {
   deadline = Clock.monotonic() + duration
   while Clock.monotonic() < deadline {
-    :received(signal) = Inbox.next(max(deadline - Clock.monotonic(), 0s)) else return
-    if signal is not :chld { @forward(signal) } else if @collect_exits() { return }
-    if signal is not (:chld | :usr1 | :usr2) and not @was_asked_to_end {
+    if @unhandled.is_empty() {
+      :received(signal) = Inbox.next(max(deadline - Clock.monotonic(), 0s)) else return
+      @unhandled.push(signal)
+    }
+
+    signals = replace(edit @unhandled, [])
+    @pass_on(signals.filter(signal => signal is not :chld))
+    has_just_ended = signals.has(:chld) and @collect_exits()
+    if signals.any(signal => signal is not (:chld | :usr1 | :usr2)) and not @was_asked_to_end {
       @was_asked_to_end = true
       return
     }
+
+    if has_just_ended { return }
   }
 }
 
@@ -79,21 +107,36 @@ fn Job.collect_exits(edit self) -> Bool {
   true
 }
 
-fn Job.forward(self, signal: SignalKind) {
+fn Job.pass_on(edit self, signals: [SignalKind]) {
+  if signals.is_empty() { return }
+  _ = tasks.sleep(hold_back)
+  witnessed = if edit @witness is some(witness) { witness.ask() } else { [] }
+  for signal in signals {
+    @forward(signal, was_for_group: witnessed.has(signal) or @witnessed_early.has(signal))
+  }
+
+  // The answer also covers the signals that came meanwhile, which are handled next.
+  while Inbox.next(0s) is :received(signal) { @unhandled.push(signal) }
+  @witnessed_early = witnessed.filter(signal => @unhandled.has(signal) or not signals.has(signal))
+}
+
+fn Job.forward(self, signal: SignalKind, was_for_group: Bool) {
   claim before Exec.signal(_, _, is_for_group) { not is_for_group }
 
   pid = @main_pid() else return
-
-  // A terminal sends these to its whole foreground group, and many programs take a second Ctrl-C as
-  // an order to skip their cleanup.
-  if signal is :int | :quit and is_in_foreground(pid) { return }
+  if has_had(pid, signal, was_for_group) { return }
 
   // This fails if the command has just ended or become another user, and then nothing can be done.
   _ = Exec.signal(@child, signal, false)
 }
 
-// If /proc can't say, it's better to repeat a signal than to lose it.
-fn is_in_foreground(pid: Int) -> Bool {
+// Many programs take a second signal as an order to skip their cleanup. But if /proc can't say,
+// it's better to repeat a signal than to lose it.
+fn has_had(pid: Int, signal: SignalKind, was_for_group: Bool) -> Bool {
   found = procfs.stat(pid) catch _ { return false }
-  found is some(process) and process.is_in_foreground
+  process = found else return false
+
+  // A terminal sends these two to its whole foreground group.
+  (signal is :int | :quit and process.is_in_foreground)
+    or (was_for_group and process.group == Process.identity().process_group)
 }

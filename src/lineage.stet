@@ -1,7 +1,7 @@
 // Works out which of the machine's processes belong to the command's tree.
 //
 // This program adopts the tree's orphans, and src/main.stet sees to it that it has no other
-// children. So the tree is all of its descendants.
+// children but the witness, which the sampler leaves out. So the tree is all of its descendants.
 import ./procfs { Stat }
 import ./sample { ProcessId }
 

@@ -21,7 +21,7 @@ pub LiveTree is Tree {
       }
     }
 
-    sample = @sampler.measure(@job.main_pid()) catch e { return :failed("{e}") }
+    sample = @sampler.measure(@job.main_pid(), @job.witness_pid()) catch e { return :failed("{e}") }
     :measured(sample)
   }
 

@@ -18,8 +18,10 @@ import ./report
 import ./sampler { Sampler }
 import ./tree { Tree }
 import ./watch
+import ./witness { Witness }
 
-// The only signals are those that the watch sends and those that are passed on to the main process.
+// The only signals are those that the watch sends, those that are passed on to the main process,
+// and the one that ends the witness.
 claim never uses ProcessControl except [Tree.signal, Tree.warn, Tree.suspend, Tree.resume]
 claim never uses ProcessControl.signal except [ProcessControl.signal_exact]
 claim never uses Tree.signal except [watch.run]
@@ -27,7 +29,7 @@ claim never uses Tree.warn except [watch.run]
 claim never uses Tree.suspend except [watch.run]
 claim never uses Tree.resume except [watch.run]
 claim never uses Tree.kill_orphans except [watch.run]
-claim never uses Exec.signal except [Job.forward]
+claim never uses Exec.signal except [Job.forward, Witness.end]
 claim never uses Exec.signal_adopted except [Tree.kill_orphans]
 
 // Only the watch asks for the --on-warn script.
@@ -91,6 +93,7 @@ fn run_watched(options: Options, take on_warn: Hook?, signals: SignalQueue) -> (
     watch.run(options.config())
   }
 
+  live.job.finish()
   live.notices.finish()
   (history, live.job.ending)
 }
@@ -129,6 +132,7 @@ fn run_in_copy(signals: SignalQueue) -> Ending {
     while job.ending is none { job.wait(1h) }
   }
 
+  job.finish()
   job.ending else panic("the loop lasts until the copy ends")
 }
 
@@ -152,8 +156,8 @@ fn run(options: Options) -> u8 {
       and any Process.pid() returned pid { pid != 1 }
   }
 
-  // Once it adopts orphans, it starts only the command or the copy that will. So nothing that a
-  // script leaves running can be handed to it.
+  // Once it adopts orphans, it starts only the command or the copy that will, and its witness. So
+  // nothing that a script leaves running can be handed to it.
   claim never uses Exec.spawn except [Job.start, Hook.start]
   claim before Hook.start(_) { Exec.adopt_orphans never called }
 

@@ -14,6 +14,7 @@ pub data Stat {
   id: ProcessId,
   name: Text,
   parent: Int,
+  group: Int = 0,  // its process group
   state: State = :running,
   has_called_exec: Bool = true,
   is_in_foreground: Bool = false,  // Its terminal sends it Ctrl-C.
@@ -180,6 +181,7 @@ fn parse_stat(pid: Int, line: [u8]) -> Stat? {
     id: ProcessId { pid, start_time: try number_field(fields, 22) },
     name: name.utf8_lossy(),
     parent: try number_field(fields, 4),
+    group: try number_field(fields, 5),
     state: match state[0] {
       'T' | 't' => :suspended
       'Z' | 'X' => if threads <= 1 { :ended } else { :headless }

@@ -31,8 +31,8 @@ pub fn Sampler.new(own_pid: Int, page_bytes: Int, take ranking: Ranking) -> Samp
   Sampler { lineage: Lineage(own_pid), page_bytes, ranking }
 }
 
-// `main_pid` is none once the main process has ended.
-pub fn Sampler.measure(edit self, main_pid: Int?) -> Sample {
+// `main_pid` is none once the main process has ended. The witness is left out.
+pub fn Sampler.measure(edit self, main_pid: Int?, witness_pid: Int? = none) -> Sample {
   claim if succeeds {
     any Lineage.find_members(_, _) returned found {
       result.members.map(member => member.id) == found.map(process => process.id)
@@ -61,7 +61,8 @@ pub fn Sampler.measure(edit self, main_pid: Int?) -> Sample {
     }
   }
 
-  processes = @lineage.find_members(procfs.processes())
+  processes =
+    @lineage.find_members(procfs.processes().filter(process => process.id.pid != witness_pid))
   charges = @charges_for(processes)
 
   var members = List<Member>(), command_lines = Map<ProcessId, List<Text>>()

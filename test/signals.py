@@ -4,7 +4,7 @@ import os
 import random
 import signal
 import time
-from subprocess import PIPE
+from subprocess import PIPE, check_output
 
 import harness
 from harness import Shell, finish, python, run_tests, start
@@ -19,8 +19,8 @@ print(count)
 """
 
 
-def times_received(name, send):
-    job = start("--hard 1G", *python(COUNT), name, start_new_session=True)
+def times_received(name, send, **popen):
+    job = start("--hard 1G", *python(COUNT), name, start_new_session=True, **popen)
     job.stdout.readline()
     send(job.pid, signal.Signals[name])
     return int(finish(job, 0)[0])
@@ -88,6 +88,35 @@ def test_a_signal_to_treecap_and_then_to_the_job_as_timeout_sends():
         os.killpg(pid, number)
 
     assert times_received("SIGTERM", send) == 1
+
+
+def test_a_signal_that_treecap_was_started_ignoring():
+    def ignore():
+        signal.signal(signal.SIGINT, signal.SIG_IGN)
+
+    for send in [os.kill, os.killpg]:
+        assert times_received("SIGINT", send, preexec_fn=ignore) == 1
+
+
+def test_a_signal_is_not_lost_if_the_witness_is_killed_or_stuck():
+    for harm in [signal.SIGKILL, signal.SIGSTOP]:
+        def send(pid, number):
+            children = open(f"/proc/{pid}/task/{pid}/children").read().split()
+            [witness] = [child for child in children if open(f"/proc/{child}/comm").read() == "sh\n"]
+            os.kill(int(witness), harm)
+            os.kill(pid, number)
+
+        assert times_received("SIGTERM", send) == 1
+
+
+def test_the_witness_leaves_no_zombie():
+    script = f"""
+import ctypes, subprocess
+ctypes.CDLL(None).prctl(36, 1, 0, 0, 0)  # PR_SET_CHILD_SUBREAPER
+for command in ["true", "./missing"]: subprocess.run([{harness.PROGRAM!r}, "--hard", "1G", command])
+print(open(f"/proc/self/task/{{os.getpid()}}/children").read())
+"""
+    assert check_output(python(script)) == b"\n"
 
 
 def test_job_control_in_an_interactive_shell():
