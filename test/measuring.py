@@ -59,6 +59,17 @@ os.waitpid(os.posix_spawnp("true", ["true"], {}, file_actions=[gate]), 0)
     assert 100 <= total < 120, shares
 
 
+def test_a_program_built_with_address_sanitizer_is_counted_once_as_it_exits():
+    with open("list.c", "w") as source:
+        source.write("""#include <stdlib.h>
+void **head;
+int main(void) { for (int i = 0; i < 5000000; i++) { void **n = calloc(1, 48); *n = head; head = n; } }
+""")
+    script = "gcc -fsanitize=address -o list list.c; ./list; echo list=$?"
+    output, errors = run("--hard 500M --interval 20ms --keep list", "sh", "-c", script)
+    assert output == "list=0\n" and 300 < peak_of(errors)[0] < 400, errors
+
+
 def test_forked_workers_that_look_like_their_parent_are_charged():
     # Each maps in every page that it can, so the three come to have the same page counts.
     _, shares = measure("""
