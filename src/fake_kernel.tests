@@ -8,13 +8,17 @@ pub const own_pid = 10
 // The pages that processes may share. Each user's part of them is a whole number of KiB.
 pub const common_pages = 840
 
+// A `clone` is made as a sanitizer's leak check is, with CLONE_VM and no signal for its exit.
+pub type Loan = vfork | clone
+
 pub data Task {
   pid: Int,
   parent: Int,
   private_pages: Int = 0,
   maps_common_pages: Bool = false,
   has_called_exec: Bool = true,
-  is_vforked: Bool = false,  // It has no pages of its own, and runs in its parent's address space.
+  // With one, it has no pages of its own, and runs in its parent's address space.
+  loan: Loan? = none,
   workers: Int = 0,  // forks that share all of its pages, and are too brief for a listing to show
 }
 
@@ -44,8 +48,8 @@ pub fn used_kib(tasks: [Task]) -> Int {
 fn FakeKernel.task(self, pid: Int?) -> Task? { copy @tasks.first_where(task => task.pid == pid) }
 
 fn FakeKernel.address_space_of(self, task: Task) -> Task {
-  if not task.is_vforked { return task }
-  @address_space_of(@task(task.parent) else panic("a parent waits for its vforked child"))
+  if task.loan is none { return task }
+  @address_space_of(@task(task.parent) else panic("a parent waits for a child that has its pages"))
 }
 
 fn FakeKernel.pss_of(self, space: Task) -> Int {
@@ -67,8 +71,8 @@ fn FakeKernel.anonymous_kib_of(self, space: Task) -> Int {
 }
 
 fn FakeKernel.apply(edit self, event: Event) {
-  // A task is suspended while it has a vforked child.
-  if @tasks.any(child => child.is_vforked and child.parent == event.pid) { return }
+  // A task is suspended while a child has its pages.
+  if @tasks.any(child => child.loan is not none and child.parent == event.pid) { return }
   edit task = @tasks.first_where(task => task.pid == event.pid) else return
   match event.release {
     :exec => task = Task { pid: task.pid, parent: task.parent }
@@ -95,11 +99,12 @@ fn FakeKernel.contents(self, path: Str) -> Text? {
       task.parent,
       flags: if task.has_called_exec { 0 } else { 0x40 },
       resident_pages: space.resident_pages(),
+      exit_signal: if task.loan == :clone { 0 } else { 17 },
     )
     "statm" => "9000 {space.resident_pages()} 0 121 0 76 0"
     "smaps_rollup" =>
       rollup(@pss_of(space), anonymous: @anonymous_kib_of(space), shared_kib: @shared_kib_of(space))
-    "oom_score" => if task.is_vforked { "0\n" } else { "666\n" }
+    "oom_score" => if task.loan == :vfork { "0\n" } else { "666\n" }
     else => none
   }
 }

@@ -10,9 +10,11 @@ pub fn stat_line(
   flags: Int = 0,
   handled_signals: Int = 0,
   resident_pages: Int = 379,
+  exit_signal: Int = 17,
 ) -> Text {
   "{pid} ({name}) {state} {parent} 7 7 0 -1 {flags} 64 211 1 2 0 0 0 0 20 0 {threads} 0 "
-    + "{pid} 2654208 {resident_pages} 18446744073709551615 1 2 3 0 0 0 0 0 {handled_signals} 1 0 0 17 0\n"
+    + "{pid} 2654208 {resident_pages} 18446744073709551615 1 2 3 0 0 0 0 0 {handled_signals} 1 0 0 "
+    + "{exit_signal} 0\n"
 }
 
 pub fn rollup(pss: Int, swap_pss: Int = 0, anonymous: Int = 0, shared_kib: Int = 0) -> Text {

@@ -1,5 +1,5 @@
 import system { FakeDisk }
-import ./fake_kernel { Event, FakeKernel, Release, Task, common_pages, own_pid, used_kib }
+import ./fake_kernel { Event, FakeKernel, Loan, Release, Task, common_pages, own_pid, used_kib }
 import ./fake_proc { rollup, stat_line, write_proc_file }
 import ./policy { Limits }
 
@@ -155,7 +155,7 @@ test "another PID namespace's /proc is refused" {
 
 // Sizes are few, so that many processes look alike.
 type Pages = Int where 1 <= it <= 3
-type Birth = fork(Pages) | fork_and_exec(Pages) | vfork
+type Birth = fork(Pages) | fork_and_exec(Pages) | borrow(Loan)
 type Births = List<(u8, Birth)> where it.size <= 7
 
 // The main process is 11, and each birth picks its parent from those before it.
@@ -174,7 +174,7 @@ fn family_of(births: Births) -> List<Task> {
         maps_common_pages: parent.maps_common_pages,
       }
       :fork_and_exec(private_pages) => Task { ..child, private_pages, has_called_exec: true }
-      :vfork => Task { ..child, is_vforked: true }
+      :borrow(loan) => Task { ..child, loan }
     })
   }
 
