@@ -24,7 +24,7 @@ None.
 - A process is charged its Pss and its SwapPss, so being swapped out doesn't make a tree look smaller.
 - The main process's own limit is `--hard` unless `--main-limit` is given, lower or higher. For that limit alone, it uses the larger of its share and its Anonymous plus SwapPss, even where forked helpers share them. A stop for that limit gives that amount, in its message and in both reports (as `process.kib` in the JSON).
 - A process that this user can't inspect, such as a set-id one, is charged for all of its resident pages, and the report marks it. So two that share 100 MiB count as 200 MiB. A main process's own limit then goes by that charge.
-- A child that's still in its parent's address space, between vfork and exec, is charged nothing. A forked child can be mistaken for one only if it has its parent's exact page counts and an OOM score of 0, as with an `oom_score_adj` of -1000, or with under 0.1% of the RAM before Linux 5.9.
+- A child with memory of its own can be mistaken for one that shares its parent's only if it has that parent's exact page counts and hasn't called exec. It must also have been cloned to exit without SIGCHLD, or have an OOM score of 0, as with an `oom_score_adj` of -1000, or with under 0.1% of the RAM before Linux 5.9.
 - A process that ends while a sample is being taken is charged nothing in it, and one that shrinks is read again and charged the smaller amount.
 - If the shares have less anonymous memory than the processes are known to have taken for themselves, the rest is added to theirs, the largest first. What they still lack of any one process's anonymous memory is added to that one's. Reports and the choice of a victim go by those shares.
 - A limit is passed only by going above it, and a stop needs two samples in a row that call for one, both taken after the last stop. So the peak may be above the ceiling although nothing was stopped.

@@ -17,7 +17,8 @@ pub data Stat {
   group: Int = 0,  // its process group
   state: State = :running,
   has_called_exec: Bool = true,
-  is_in_foreground: Bool = false,  // Its terminal sends it Ctrl-C.
+  exits_with_sigchld: Bool = true,  // as every child of fork or vfork does
+  is_in_foreground: Bool = false,   // Its terminal sends it Ctrl-C.
   resident_pages: Int = 0,
   handled_signals: Int = 0,  // a bit for each of the signals 1 to 31
 }
@@ -188,6 +189,7 @@ fn parse_stat(pid: Int, line: [u8]) -> Stat? {
       else => :running
     },
     has_called_exec: ((try number_field(fields, 9)) & forked_without_exec) == 0,
+    exits_with_sigchld: (try number_field(fields, 38)) == SignalKind.chld.number,
     is_in_foreground: (try number_field(fields, 5)) == (try number_field(fields, 8)),
     resident_pages: try number_field(fields, 24),
     handled_signals: try number_field(fields, 34),

@@ -160,12 +160,26 @@ fn Sampler.confirm(self, listed: Stat, reading: Charge) -> Charge {
   }
 }
 
-// Between vfork (or posix_spawn) and exec, a child runs in its parent's address space, and /proc
-// reports the whole of it for both. It's recognized by having no OOM score, and its parent's page
-// counts, which are read before and after, as other threads may be changing them. Neither is enough
-// alone: forked workers that run the same code have the same counts.
+// A child may run in its parent's address space, and /proc then reports the whole of it for both.
+// One does between vfork (or posix_spawn) and exec, when it has no OOM score. So does a sanitizer's
+// leak check, which is cloned to exit without SIGCHLD. Either must also have its parent's page
+// counts. Those aren't enough alone: forked workers that run the same code have the same counts.
 fn borrows_parents_memory(process: Stat) -> Bool {
-  if process.has_called_exec or not procfs.has_no_oom_score(process.id.pid) { return false }
+  if process.has_called_exec { return false }
+  if process.exits_with_sigchld {
+    return procfs.has_no_oom_score(process.id.pid) and has_parents_page_counts(process)
+  }
+
+  // A leak check maps and unmaps as it goes, so its counts can rise and fall between the reads.
+  for _ in 0..10 {
+    if has_parents_page_counts(process) { return true }
+  }
+
+  false
+}
+
+// The parent's are read before and after, as other threads may be changing them.
+fn has_parents_page_counts(process: Stat) -> Bool {
   before = procfs.page_counts(process.parent) else return false
   own = procfs.page_counts(process.id.pid) else return false
   after = procfs.page_counts(process.parent) else return false
