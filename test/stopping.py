@@ -56,6 +56,26 @@ def test_a_second_keep_pattern_is_heeded():
     assert output == "" and stopped(errors)[0] == "sh" and "no expendable helper" in errors, errors
 
 
+def run_scripts(options, shell, **mibs):
+    for name, mib in mibs.items():
+        with open(name + ".py", "w") as script:
+            script.write(f"#!/usr/bin/env python3\nimport time\nheld = b'x' * ({mib} << 20)\ntime.sleep(3)\n")
+        os.chmod(name + ".py", 0o755)
+    return run("--hard 120M " + options, "sh", "-c", shell)[0]
+
+
+def test_a_script_is_kept_by_its_name():
+    shell = "./save_all_results.py & python3 other.py; echo other=$?; wait $!; echo save=$?"
+    output = run_scripts("--keep save_all_results.py", shell, save_all_results=80, other=50)
+    assert output == "other=143\nsave=0\n", output
+
+
+def test_a_script_is_ranked_by_its_name_and_not_by_a_later_argument():
+    shell = "python3 build.py lint.py & python3 -u ./lint.py; echo lint=$?; wait $!; echo build=$?"
+    output = run_scripts("--expend lint.py", shell, build=80, lint=50)
+    assert output == "lint=143\nbuild=0\n", output
+
+
 def test_the_main_process_goes_last():
     script = "helper('small', 10); helper('large', 20); hold(210); time.sleep(60)"
     _, errors = run(OPTIONS + " --main-limit 1G", *python(script), code=124)
