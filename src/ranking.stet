@@ -32,10 +32,16 @@ fn matches(pattern: Str, labels: [Text]) -> Bool {
   labels.any(label => glob.matches_wildcard(pattern, label))
 }
 
-// The pattern matches the whole of the name, the program's file name or the command line.
+// The pattern matches the whole of the name, the program's file name, the command line or the
+// file name of the first argument that isn't an option.
 spec fn fits(pattern: Str, name: Str, arguments: [Text]) -> Bool {
   glob.matches_wildcard(pattern, name)
     or (arguments.first() is some(program)
       and (glob.matches_wildcard(pattern, program.cut_last('/').1 else program)
         or glob.matches_wildcard(pattern, arguments.join(" "))))
+    or any at in 1..arguments.size {
+      not arguments[at].starts_with("-")
+        and (every earlier in 1..at { arguments[earlier].starts_with("-") })
+        and glob.matches_wildcard(pattern, arguments[at].cut_last('/').1 else arguments[at])
+    }
 }

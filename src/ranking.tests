@@ -30,6 +30,9 @@ table Pattern  | text: Str                           | fits_it: Bool = false {
   file_name    | "python3"                           | true
   command_line | "/usr/bin/python3 tools/lint.py -v" | true
   within_line  | "*lint.py*"                         | true
+  script       | "lint.py"                           | true
+  any_script   | "*.py"                              | true
+  option       | "-v"
   part_of_name | "work"
   other_case   | "Worker"
   program_path | "/usr/bin/python3"
@@ -55,4 +58,18 @@ test "any lists of patterns give the role that README.md describes" (
 
   if keep.count(pattern => pattern.fits_it) > 0 { expected = :kept }
   expect drawn.role_of("worker", ["/usr/bin/python3", "tools/lint.py", "-v"]) == expected
+}
+
+type OptionCount = Int where 0 <= it <= 3
+
+test "a script is matched after any options and in any folder, and no later argument is" (
+  option_count: OptionCount,
+  later: List<Text>,
+) {
+  script = each("", "./", "/home/me/", "../-x/") + "save_all_results.py"
+  var arguments: List<Text> = ["/usr/bin/python3"]
+  arguments.grow_by(option_count, each("-u", "--", "-", "-I/lib/out.txt"))
+  arguments.append([script, "out.txt"] + later)
+  expect Ranking { keep: ["save_all_results.py"] }.role_of("python3", arguments) == :kept
+  expect Ranking { keep: ["out.txt"] }.role_of("python3", arguments) == :expendable(0)
 }
