@@ -22,11 +22,18 @@ pub fn Ranking.role_of(self, name: Str, arguments: [Text]) -> Role {
 }
 
 // Linux cuts a name at 15 bytes, so the program's file name is tried too. The whole command line
-// tells apart the scripts that one interpreter runs.
+// tells apart the scripts that one interpreter runs, and so does a guess at the script's name.
 fn labels_of(name: Str, arguments: [Text]) -> List<Text> {
   program = arguments.first() else return [name]
-  [name, program.cut_last('/').1 else program, arguments.join(" ")]
+  var labels: List<Text> = [name, file_name(program), arguments.join(" ")]
+  if arguments[1..].first_where(argument => not argument.starts_with("-")) is some(script) {
+    labels.push(file_name(script))
+  }
+
+  labels
 }
+
+fn file_name(path: Str) -> Str { path.cut_last('/').1 else path }
 
 fn matches(pattern: Str, labels: [Text]) -> Bool {
   labels.any(label => glob.matches_wildcard(pattern, label))

@@ -6,7 +6,8 @@ const ranking = Ranking {
 test "the first pattern that matches gives the rank, and the unranked come last" {
   expect ranking.role_of("cc1plus", []) == :expendable(0)
   expect ranking.role_of("cat", ["cat"]) == :expendable(3)
-  expect ranking.role_of("gcc1", ["gcc1", "cc1"]) == :expendable(4)
+  expect ranking.role_of("gcc1", ["gcc1", "cc1"]) == :expendable(0)
+  expect ranking.role_of("gcc1", ["gcc1", "a.o", "cc1"]) == :expendable(4)
   expect Ranking {}.role_of("", []) == :expendable(0)
 }
 
