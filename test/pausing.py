@@ -9,7 +9,7 @@ import subprocess
 import time
 
 import harness
-from harness import finish, python, run, run_tests, start, state_of, wait_until
+from harness import Shell, finish, python, run, run_tests, start, state_of, wait_until
 
 OPTIONS = "--hard 1G --pause-at 250M --interval 20ms --grace 0s --report r.json"
 
@@ -230,6 +230,44 @@ def test_sigterm_does_not_wait_for_the_next_sample():
     wait_until(lambda: not tree.suspended())
     assert time.monotonic() - started < 2
     tree.finish()
+
+
+def write_hog():
+    """`./hog MIB WORD` holds that memory until there's a file named go, and then prints the word."""
+    with open("hog", "w") as hog:
+        hog.write("""#!/usr/bin/env python3
+import os, sys, time
+held = b'x' * (int(sys.argv[1]) << 20)
+open(sys.argv[2], "w").close()
+for _ in range(1200):
+    if not os.path.exists("go"): time.sleep(.05)
+os.write(1, sys.argv[2].encode() + b"\\n")
+""")
+    os.chmod("hog", 0o755)
+
+
+def logged(text):
+    return os.path.exists("log") and text in open("log").read()
+
+
+def let_hogs_finish():
+    """Returns what the command printed."""
+    time.sleep(0.3)
+    open("go", "w").close()
+    wait_until(lambda: logged("total\n"))
+    return sorted(re.findall(r"^(?:A|B|end)$", open("log").read(), re.MULTILINE))
+
+
+TWO_HOGS = "--hard 1G --pause-at 50M sh -c './hog 80 A & ./hog 60 B & wait; echo end' > log 2>&1"
+
+
+def test_a_paused_helper_outlives_the_shell_that_disowned_its_job():
+    write_hog()
+    shell = Shell()
+    shell.type(f"$T {TWO_HOGS} & disown\n")
+    wait_until(lambda: logged("pausing"))
+    shell.exit()
+    assert let_hogs_finish() == ["A", "B", "end"], open("log").read()
 
 
 # Whatever runs this script may have left it ignored, and treecap would leave it so.
