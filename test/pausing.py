@@ -270,6 +270,52 @@ def test_a_paused_helper_outlives_the_shell_that_disowned_its_job():
     assert let_hogs_finish() == ["A", "B", "end"], open("log").read()
 
 
+def test_no_paused_helper_dies_however_its_job_loses_the_shell():
+    jobs = [
+        [f"$T {TWO_HOGS}\n", "\x1a", "bg; disown\n"],
+        [f"true | $T {TWO_HOGS} | cat & disown\n"],
+        [f"sh -c 'sleep 0.1 & exec \"$@\"' sh $T {TWO_HOGS} & disown\n"],
+        [f"($T {TWO_HOGS}; true) & disown\n"],
+        [f"trap '' USR1; $T {TWO_HOGS} & disown\n", "kill -USR1 -$!\n"],
+    ]
+    for number, (line, *later_keys) in enumerate(jobs):
+        os.mkdir(str(number))
+        os.chdir(str(number))
+        write_hog()
+        shell = Shell()
+        shell.type(line)
+        wait_until(lambda: logged("pausing"))
+        for keys in later_keys:
+            shell.type(keys)
+            time.sleep(0.3)
+        shell.exit()
+        assert let_hogs_finish() == ["A", "B", "end"], (line, open("log").read())
+        os.chdir("..")
+
+
+def test_no_paused_helper_dies_when_a_group_that_the_command_made_loses_its_parent():
+    script = "timeout 60 ./hog 80 A & timeout 60 ./hog 60 B & until [ -e A -o -e B ]; do sleep .1; done"
+    for place, is_paused in [("env", True), ("setsid", False)]:
+        os.mkdir(place)
+        os.chdir(place)
+        write_hog()
+        options = "--hard 1G --wait --pause-at 50M --interval 20ms"
+        with open("log", "a") as log:
+            job = start(options, place, "sh", "-c", script + "; sleep 1; echo end", stdout=log, stderr=log)
+        wait_until(lambda: logged("end\n"))
+        assert let_hogs_finish() == ["A", "B", "end"], (place, open("log").read())
+        assert logged("pausing") == is_paused and job.wait() == 0, (place, open("log").read())
+        os.chdir("..")
+
+
+def test_a_job_that_no_shell_could_resume_still_ignores_ctrl_z():
+    tree = tree_with_mid_paused()
+    os.kill(tree.process.pid, signal.SIGTSTP)
+    time.sleep(0.2)
+    assert not is_suspended(tree.process.pid)
+    tree.finish()
+
+
 # Whatever runs this script may have left it ignored, and treecap would leave it so.
 signal.signal(signal.SIGHUP, signal.SIG_DFL)
 run_tests(globals())
