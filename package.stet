@@ -5,4 +5,4 @@ limits src/main.stet
   may read /proc
   may edit $--report
   may run anything
-  only src/job, src/hook, src/launcher, src/witness may use exec.any_program
+  only src/job, src/hook, src/launcher, src/witness, src/anchor may use exec.any_program

@@ -5,6 +5,7 @@ import io
 import sockets { SignalQueue, Signals }
 import system
 import unix { Machine, Process, ProcessControl, SignalKind }
+import ./anchor { Anchor }
 import ./history { History }
 import ./hook { Hook }
 import ./inbox { Inbox, QueuedSignals }
@@ -57,7 +58,8 @@ fn caught_signals(options: Options) -> List<SignalKind> {
 
 fn prepare_sampler(options: Options) -> Sampler {
   match Machine.memory() {
-    :ok(memory) => Sampler(Process.pid(), memory.page, options.ranking())
+    :ok(memory) =>
+      Sampler(Process.pid(), memory.page, options.ranking(), Process.identity().session)
     :failed(cause) => fail cause
   }
 }
@@ -74,7 +76,7 @@ fn run_watched(options: Options, take on_warn: Hook?, signals: SignalQueue) -> (
   claim before start_job(_) { Sampler.new returned _ }
 
   // The sampler has the user's patterns, in their order.
-  claim before Sampler.new(_, _, ranking) {
+  claim before Sampler.new(_, _, ranking, _) {
     ranking.keep == options.keep and ranking.expend == options.expend
   }
 
@@ -158,7 +160,8 @@ fn run(options: Options) -> u8 {
 
   // Once it adopts orphans, it starts only the command or the copy that will, and its witness. So
   // nothing that a script leaves running can be handed to it.
-  claim never uses Exec.spawn except [Job.start, Hook.start]
+  claim never uses Exec.spawn except [Job.start, Hook.start, Anchor.start]
+  claim before Anchor.start() { Exec.adopt_orphans never called }
   claim before Hook.start(_) { Exec.adopt_orphans never called }
 
   // The launcher has the user's script and ceiling, and there's none without --on-warn.
@@ -170,10 +173,13 @@ fn run(options: Options) -> u8 {
   claim before start_job(_) { Exec.adopt_orphans returned :done }
 
   on_warn = options.launcher().map(launcher => Hook.start(launcher))
+  anchor = if options.pause_at is none { none } else { Anchor.start() }
   if Exec.adopt_orphans() is :failed(cause) { fail cannot_watch("{cause}") }
   needs_copy = could_adopt_strangers() catch e { fail cannot_watch("{e}") }
   if needs_copy {
-    _ = take on_warn  // This ends the launcher, since the copy starts its own.
+    // This ends the launcher and the anchor, since the copy starts its own.
+    _ = take on_warn
+    _ = take anchor
     end_as(sockets.receive_signals(caught_signals(options), run_in_copy))
   } else {
     run_and_report(options, on_warn)

@@ -59,7 +59,15 @@ pub fn Pauser.end(edit self) {
 }
 
 fn Pauser.pause(edit self, helper: Member) {
-  match Tree.suspend(helper.id) {
+  claim if helper.could_be_orphaned { Tree.suspend never called }
+
+  answer: Tree.suspend = if helper.could_be_orphaned {
+    :refused("it's in a job of another session, where a pause could get it hung up")
+  } else {
+    Tree.suspend(helper.id)
+  }
+
+  match answer {
     :sent => if not @paused_since.has(helper.id) { @add_pause(helper) }
     :gone => {}
     :refused(why) => {

@@ -15,6 +15,7 @@ pub data Stat {
   name: Text,
   parent: Int,
   group: Int = 0,  // its process group
+  session: Int = 0,
   state: State = :running,
   has_called_exec: Bool = true,
   exits_with_sigchld: Bool = true,  // as every child of fork or vfork does
@@ -183,6 +184,7 @@ fn parse_stat(pid: Int, line: [u8]) -> Stat? {
     name: name.utf8_lossy(),
     parent: try number_field(fields, 4),
     group: try number_field(fields, 5),
+    session: try number_field(fields, 6),
     state: match state[0] {
       'T' | 't' => :suspended
       'Z' | 'X' => if threads <= 1 { :ended } else { :headless }

@@ -20,6 +20,8 @@ pub data Member {
   is_estimate: Bool = false,
   parent: Int = 0,             // a pid
   is_suspended: Bool = false,  // by a signal such as SIGSTOP, or by a debugger
+  // Nothing of this program's holds its process group. src/anchor.stet says why that matters.
+  could_be_orphaned: Bool = false,
 }
 
 // What counts toward a process's own limit. Stopping the helpers that it has forked would free none

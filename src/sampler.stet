@@ -9,6 +9,7 @@ import ./sample { Kib, Member, ProcessId, Role, Sample }
 pub type Sampler {
   lineage: Lineage,
   page_bytes: Int,
+  own_session: Int,
   ranking: Ranking,
   command_lines: Map<ProcessId, List<Text>> = Map(),  // of the helpers in the last sample
   inherited: Map<ProcessId, Kib> = Map(),  // the least that each process has been seen to share
@@ -22,13 +23,18 @@ pub ForeignProc is Shown {
 }
 
 // Fails if /proc can't be listed, or doesn't give proportional sizes.
-pub fn Sampler.new(own_pid: Int, page_bytes: Int, take ranking: Ranking) -> Sampler {
+pub fn Sampler.new(
+  own_pid: Int,
+  page_bytes: Int,
+  take ranking: Ranking,
+  own_session: Int = 0,
+) -> Sampler {
   claim if succeeds { result.ranking == old ranking }
 
   if procfs.own_pid() != own_pid { fail ForeignProc {} }
   _ = io.read("/proc/{own_pid}/smaps_rollup")
   _ = procfs.processes()
-  Sampler { lineage: Lineage(own_pid), page_bytes, ranking }
+  Sampler { lineage: Lineage(own_pid), page_bytes, own_session, ranking }
 }
 
 // `main_pid` is none once the main process has ended. The witness is left out.
@@ -85,6 +91,8 @@ pub fn Sampler.measure(edit self, main_pid: Int?, witness_pid: Int? = none) -> S
       is_estimate: charge.is_estimate,
       parent: process.parent,
       is_suspended: procfs.is_suspended(process),
+      // A session's first group is orphaned from the start, and so never becomes so.
+      could_be_orphaned: process.session != @own_session and process.group != process.session,
     })
   }
 
