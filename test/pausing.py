@@ -232,6 +232,18 @@ def test_sigterm_does_not_wait_for_the_next_sample():
     tree.finish()
 
 
+def test_a_helper_that_dies_while_paused_is_announced():
+    tree = tree_with_mid_paused()
+    pid = tree.pids["mid"]
+    tree.end("mid")
+    tree.settles_on()
+    tree.end("big")
+    print("os._exit(3)", file=tree.process.stdin, flush=True)
+    _, errors = tree.finish(3)
+    assert re.findall(".*died.*", errors) == [f"treecap: mid (pid {pid}) died while paused"], errors
+    assert json.load(open("r.json"))["stops"] == []
+
+
 def write_hog():
     """`./hog MIB WORD` holds that memory until there's a file named go, and then prints the word."""
     with open("hog", "w") as hog:
