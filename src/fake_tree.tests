@@ -24,6 +24,7 @@ pub data Actor {
   temper: Temper = :obedient,
   is_elusive: Bool = false,  // No sample shows it.
   is_suspended: Bool = false,
+  killed_at: Duration = forever,  // Something else ends it then, even if it's suspended.
   time_suspended: Duration = 0s,  // Its sizes and the end of its life come later by this much.
 }
 
@@ -38,6 +39,7 @@ pub data FakeTree {
   signal_times: List<Duration> = [],
   suspensions: List<(Int, Duration)> = [],  // each pid, and the time
   resumptions: List<(Int, Duration)> = [],
+  died_suspended: List<Int> = [],
   warned: List<Int> = [],
   script_totals: List<Int> = [],
   announcements: List<Text> = [],
@@ -86,6 +88,11 @@ pub FakeTree is Tree {
       if actor.is_suspended and @elapsed < actor.lifetime {
         actor.time_suspended += now - @elapsed
         actor.lifetime += now - @elapsed
+      }
+
+      if actor.killed_at <= now and max(actor.birth, @elapsed) < actor.lifetime {
+        actor.lifetime = min(actor.lifetime, now)
+        if actor.is_suspended { @died_suspended.push(actor.pid) }
       }
     }
 

@@ -598,3 +598,26 @@ test "every job gets to finish, even behind a helper that never gives up its tur
 
   expect stops_of(history) == [(99, :outlived_main, 99 * mib)]
 }
+
+test "just the helpers that something else kills while they're paused are said to have died, once" (
+  jobs: Jobs,
+  killings: [Seconds?; 6],
+  main_seconds: Seconds,
+  waits_for_helpers: Bool,
+) with Tree = tree_of(jobs, 1s * main_seconds) {
+  for at, edit helper in Tree.actors[1..] {
+    if killings[at] is some(second) { helper.killed_at = 500ms * second }
+  }
+
+  history = run(Config { ..taking_turns, waits_for_helpers })
+  expect Tree.announcements.filter(line => line.contains("died")).sorted()
+    == Tree.died_suspended.sorted().map(pid => "p{pid} (pid {pid}) died while paused")
+  expect history.stops.all(stop => not Tree.died_suspended.has(stop.verdict.victim.id.pid))
+}
+
+test "a paused helper that can't be resumed, and is stopped as a leftover, isn't said to have died" {
+  Tree.actors = [main_using([0]), helper_using(3, [60]), helper_using(4, [40])]
+  for _ in 0..each(2, 3) { Tree.resume.answer_next(:refused("too many open files")) }
+  expect run(Config { ..taking_turns, grace: 0s }).stops.size == 2
+  expect not Tree.announcements.any(line => line.contains("died"))
+}

@@ -9,7 +9,7 @@ import subprocess
 import time
 
 import harness
-from harness import Shell, finish, python, run, run_tests, start, state_of, wait_until
+from harness import Shell, finish, is_running, python, run, run_tests, start, state_of, wait_until
 
 OPTIONS = "--hard 1G --pause-at 250M --interval 20ms --grace 0s --report r.json"
 
@@ -242,6 +242,19 @@ def test_a_helper_that_dies_while_paused_is_announced():
     _, errors = tree.finish(3)
     assert re.findall(".*died.*", errors) == [f"treecap: mid (pid {pid}) died while paused"], errors
     assert json.load(open("r.json"))["stops"] == []
+
+
+def test_so_is_one_that_is_still_dying_when_it_is_resumed():
+    # Freeing its memory takes so long that a sample sees the tree under the limit, or the run ends.
+    for then in ["None", "os._exit(0)"]:
+        tree = Tree("--hard 4G --pause-at 1100M --interval 1ms --grace 0s --keep kept")
+        tree.add("big", 500)
+        tree.add("mid", 450)
+        tree.add("kept", 300)
+        tree.settles_on("mid")
+        tree.ask(f"os.kill({tree.pids['mid']}, signal.SIGKILL), {then}")
+        wait_until(lambda: not is_running(tree.pids["mid"]))
+        assert tree.finish()[1].count("died while paused") == 1
 
 
 def write_hog():
