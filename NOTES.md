@@ -65,6 +65,7 @@ None.
 - With `--pause-at`, every other signal that would kill treecap and can be caught, such as SIGALRM, is treated as SIGTERM is: it's passed on, and ends pausing and `--wait`. Otherwise it would break rule 9.
 - A helper that can't be paused, or whose process group is in another session and isn't that session's first, is announced once and runs on. It isn't tried again, but can still get a turn. One that can't be resumed is announced once, and tried again at each sample and at the end.
 - treecap's group gets no anchor if it's already orphaned, as under `setsid`. If the anchor can't be started, nothing says so, and pausing goes on.
+- A helper has died while paused if it's gone, or a signal is killing it, when treecap comes to resume it. That includes one that ended by itself just as it was paused, or between something else's SIGCONT and the next sample. It's announced under the name that it was first paused with, and isn't in the reports.
 - The run's first pause is announced. The text report says how many helpers were paused, and the longest that one spent paused in all. The JSON's `pauses` has each of them, in the order in which they first joined the line, under the name that it had then. A pause isn't a stop, and doesn't change the exit code.
 
 ### The `--on-warn` script

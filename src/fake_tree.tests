@@ -132,6 +132,8 @@ pub FakeTree is Tree {
     :sent
   }
 
+  fn check_on(self, _id: ProcessId) -> Tree.check_on { :not_dying }
+
   fn has_orphans(self) -> Bool { @living().any(actor => actor.role is not :main) }
 
   fn kill_orphans(edit self, unstoppable: [ProcessId]) -> Tree.kill_orphans {

@@ -6,6 +6,7 @@ import ./job { Job }
 import ./lineage { Lineage }
 import ./notices { Notices }
 import ./orphans
+import ./procfs
 import ./sample { ProcessId }
 import ./sampler { Sampler }
 import ./tree { Force, Tree }
@@ -95,6 +96,15 @@ pub LiveTree is Tree {
       :done => :sent
       :failed(:missing) => :gone
       :failed(cause) => :refused("{cause}")
+    }
+  }
+
+  fn check_on(self, id: ProcessId) -> Tree.check_on {
+    found = procfs.stat(id.pid) catch _ { return :not_dying }
+    if found is some(process) and process.id == id and process.is_dying {
+      :dying
+    } else {
+      :not_dying
     }
   }
 

@@ -11,6 +11,7 @@ pub type Pauser {
   // Has those that are still owed a SIGCONT.
   pub readonly paused_since: Map<ProcessId, MonotonicTime> = Map(),
   unresumable: Set<ProcessId> = Set(),
+  explained: Set<ProcessId> = Set(),  // Their deaths are this program's doing, or were announced.
   pauses: Map<ProcessId, Pause> = Map(),
 }
 
@@ -42,8 +43,12 @@ pub fn Pauser.observe(edit self, sample: Sample) {
 // A victim has to run to clean up.
 pub fn Pauser.release_victim(edit self, id: ProcessId) {
   @line.excuse_victim(id)
+  @explained.add(id)
   @resume_those_out_of_line()
 }
+
+// Any helper that still couldn't be resumed is about to be stopped as a leftover.
+pub fn Pauser.expect_deaths(edit self) { @explained.extend(@paused_since.keys()) }
 
 pub fn Pauser.resume_all(edit self) {
   claim every id, _ in old @paused_since { Tree.resume(id) called }
@@ -110,7 +115,13 @@ fn Pauser.resume(edit self, id: ProcessId) {
   now = Clock.monotonic()
   edit pause = @pauses[id]
   pause.duration += now - replace(edit @paused_since[id], now)
-  match Tree.resume(id) {
+  was_dying = Tree.check_on(id) is :dying
+  answer = Tree.resume(id)
+  if (was_dying or answer is :gone) and @explained.add(id) {
+    Tree.announce("{report.describe(pause.helper)} died while paused")
+  }
+
+  match answer {
     :sent | :gone => @paused_since.swap_remove(id)
     :refused(why) => if @unresumable.add(id) {
       Tree.announce("can't resume {report.describe(pause.helper)}: {why}")

@@ -109,6 +109,17 @@ test "a helper that ends just before its pause wasn't paused" {
   expect pauser.record().is_empty() and Tree.announcements.is_empty()
 }
 
+test "a helper that's dying as it's resumed is announced, and only once" {
+  var pauser = eager()
+  _ = pauser.tick()
+  Tree.check_on.answer_next(:dying)
+  pauser.resume_all()
+  expect pauser.tick() == [4, 5]
+  Tree.actors[1].lifetime = 0s
+  _ = pauser.tick()
+  expect Tree.announcements[1..] == ["p4 (pid 4) died while paused"]
+}
+
 test "a helper that can't be resumed is announced once, and tried again" {
   var pauser = eager()
   Tree.actors[2].lifetime = 0s

@@ -5,6 +5,7 @@ import unix { FileInfo, SignalKind }
 import ./sample { Kib, ProcessId }
 
 const forked_without_exec = 0x40  // PF_FORKNOEXEC, among a process's flags
+const killed_by_signal = 0x400    // PF_SIGNALED
 
 // A process is `headless` if its first thread has exited while others live on.
 pub type State = running | suspended | headless | ended
@@ -20,13 +21,14 @@ pub data Stat {
   has_called_exec: Bool = true,
   exits_with_sigchld: Bool = true,  // as every child of fork or vfork does
   is_in_foreground: Bool = false,   // Its terminal sends it Ctrl-C.
+  is_dying: Bool = false,           // A signal is killing it, which lasts until its memory is free.
   resident_pages: Int = 0,
   handled_signals: Int = 0,  // a bit for each of the signals 1 to 31
 }
 
-pub fn Stat.handles(self, signal: SignalKind) -> Bool {
-  ((@handled_signals >> (signal.number - 1)) & 1) == 1
-}
+pub fn Stat.handles(self, signal: SignalKind) -> Bool { has_signal(@handled_signals, signal) }
+
+fn has_signal(bits: Int, signal: SignalKind) -> Bool { ((bits >> (signal.number - 1)) & 1) == 1 }
 
 pub data Malformed { pid: Int, file: Text }
 
@@ -179,6 +181,7 @@ fn parse_stat(pid: Int, line: [u8]) -> Stat? {
   fields = tail.words().list()
   state = try fields.first()
   threads = try number_field(fields, 20)
+  flags = try number_field(fields, 9)
   Stat {
     id: ProcessId { pid, start_time: try number_field(fields, 22) },
     name: name.utf8_lossy(),
@@ -190,9 +193,10 @@ fn parse_stat(pid: Int, line: [u8]) -> Stat? {
       'Z' | 'X' => if threads <= 1 { :ended } else { :headless }
       else => :running
     },
-    has_called_exec: ((try number_field(fields, 9)) & forked_without_exec) == 0,
+    has_called_exec: (flags & forked_without_exec) == 0,
     exits_with_sigchld: (try number_field(fields, 38)) == SignalKind.chld.number,
     is_in_foreground: (try number_field(fields, 5)) == (try number_field(fields, 8)),
+    is_dying: (flags & killed_by_signal) != 0 or has_signal(try number_field(fields, 31), :kill),
     resident_pages: try number_field(fields, 24),
     handled_signals: try number_field(fields, 34),
   }

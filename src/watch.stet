@@ -266,6 +266,7 @@ fn Watch.stop_leftovers(edit self) {
   @pauser.end()
   @let_leftovers_finish()
   sample = @find_leftovers()
+  @pauser.expect_deaths()
   asked = @send_to_each(@leftovers_in(sample), :terminate)
   @record_leftovers(asked, sample)
   @kill_after_grace(asked, sample.total_kib())
