@@ -1,18 +1,18 @@
 # Notes
 
 ## Open questions
-None.
+- Rule 4 has a gap that /proc leaves. If several helpers never call exec, and have forks of their own in every sample, the memory that each took before its first sample is sure to count for only the largest. Such a tree can stay over the ceiling by the rest. Is that acceptable, or should it count in full, at the risk of stopping forks that really share it?
 
 ## Rules that must always hold
 1. My main process is stopped only when it has passed its own limit, or the tree is over the hard ceiling and no expendable helper remains.
 2. While my command runs, a helper is stopped only when the tree is over the hard ceiling. Helpers go in the order that I ranked them, the largest first within a rank, and never one that I asked to keep.
 3. After each stop, memory is measured again before another victim is chosen.
-4. A tree that stays over the hard ceiling loses a process, even if that process ignores SIGTERM, has left its parent or keeps forking. That goes by what samples show, and a total is never less than the anonymous memory that any one process held throughout its sample.
+4. A tree that stays over the hard ceiling loses a process, even if that process ignores SIGTERM, has left its parent or keeps forking. That goes by what samples show, and so not while they fail or treecap is suspended. A total is never less than the anonymous memory that any one process held throughout its sample.
 5. The shares in the report add up exactly to the peak, and the peak is the largest total that was sampled.
 6. A process that my command didn't start is never counted or signaled. That includes the `--on-warn` script, and all that it starts. treecap's own witness is only ended with the run.
 7. A warning is never sent to a process that would die for lack of a handler.
 8. A main process that stays over its own limit is stopped, however many helpers it forks or replaces.
-9. No helper is left paused. Each one that treecap pauses is resumed in its turn, and at the latest before treecap exits, SIGKILL aside. While no file can be opened, a paused helper waits for the next try, since its pid can't be told from a stranger's (rule 6). So it stays paused if that lasts to the end of the run.
+9. No helper is left paused. Each one that treecap pauses is resumed in its turn, and at the latest before treecap exits, unless it crashes or is killed by a signal that it can't catch: SIGKILL, SIGABRT, SIGBUS, SIGFPE, SIGILL, SIGSEGV, SIGSTKFLT, SIGSYS or SIGTRAP. While no file can be opened, a paused helper waits for the next try, since its pid can't be told from a stranger's (rule 6). So it stays paused if that lasts to the end of the run.
 10. My main process, kept helpers and processes that my command didn't start are never paused.
 11. Pausing doesn't change rule 4, or how a victim is chosen. Paused helpers count as any others do.
 12. The `--on-warn` script is started once for each warning, and at no other time.
@@ -34,13 +34,12 @@ None.
 - A stop is for one process. Its children stay in the tree, and are ranked for themselves.
 - A stop sends SIGTERM and SIGCONT, and SIGKILL after the grace period. That period ends early if the tree grows by a further tenth of the hard ceiling.
 - A process that can't be signaled, or outlives SIGKILL by 10 s, is announced and no longer counts as expendable. Its memory still counts.
-- The warning goes to the whole tree. It's SIGURG by default, which a process that doesn't expect it ignores.
+- The warning goes to the whole tree. It's SIGURG by default, which a process that doesn't expect it ignores, unless it's being traced.
 - After a warning, the tree has to fall below nine tenths of the soft ceiling before it's warned again.
-- Helpers that outlive the main process, kept ones included, are stopped unless `--wait` is given. They get one grace period to finish before they're all stopped together. Any that samples miss, or that start after that, get SIGKILL alone. treecap says so if one can't be stopped.
+- Helpers that outlive the main process, kept ones included, are stopped unless `--wait` is given. They get one grace period to finish before they're all stopped together. It ends early at the first sample that's over the hard ceiling. Any that samples miss, or that start after that, get SIGKILL alone. treecap says so if one can't be stopped.
 - Each leftover that a sample showed and a signal then reached is in both reports once, after the other stops, as `outlived_main`. It has its share and the whole tree's total from the last sample before that signal. One that finishes by itself isn't listed, and those that no sample showed are only announced. None of them changes the exit code.
 - `--wait` gives way to that if the main process was stopped, if treecap was sent SIGTERM, SIGINT, SIGHUP or SIGQUIT, or if the kept helpers pass the hard ceiling by themselves in two samples in a row.
 - A signal to the job is still passed on if the main process has left treecap's process group. Whether it's passed on or not, it ends `--wait` and pausing as one to treecap does. One that comes in the instant between the witness's start and the command's is lost.
-- If treecap is sent SIGKILL, only the main process dies with it.
 - A sample that fails doesn't end the run. The first is announced, and the report counts them all. If samples keep failing, the command runs on and no limit is enforced.
 - A command that ends before the first sample has a peak of 0.
 - Messages and reports show a process's name, and never its command line, which may hold secrets.
@@ -61,8 +60,8 @@ None.
 - A paused helper that something else resumes is paused again at the next sample, whatever its total, and keeps its place. That's still one pause in the reports. One that something else suspended is resumed only by a stop.
 - A paused helper leaves the line and is resumed if it becomes a victim, if a sample shows it as kept, or if a turn comes to cover it.
 - A failed sample resumes them all. The turns stay, and pausing goes on at the next sample.
-- All are resumed at once, and pausing ends for good, when treecap gets SIGTERM, SIGINT, SIGHUP or SIGQUIT, when it begins to stop the main process, and when the leftovers' grace period begins. While `--wait` is waiting, pausing goes on. A SIGINT or SIGQUIT that isn't passed on to the second copy (see above) doesn't end it.
-- With `--pause-at`, every other signal that would kill treecap and can be caught, such as SIGALRM, is treated as SIGTERM is: it's passed on, and ends pausing and `--wait`. Otherwise it would break rule 9.
+- All are resumed at once, and pausing ends for good, when treecap has held a SIGTERM, SIGINT, SIGHUP or SIGQUIT for its 50 ms, when it begins to stop the main process, and when the leftovers' grace period begins. While `--wait` is waiting, pausing goes on. With a second copy in a terminal's foreground, a SIGINT or SIGQUIT to the first alone isn't passed on, and doesn't end it.
+- With `--pause-at`, every other signal that would kill treecap, such as SIGALRM, but for those that rule 9 excepts, is treated as SIGTERM is: it's passed on, and ends pausing and `--wait`. Otherwise it would break rule 9.
 - A helper that can't be paused, or whose process group is in another session and isn't that session's first, is announced once and runs on. It isn't tried again, but can still get a turn. One that can't be resumed is announced once, and tried again at each sample and at the end.
 - treecap's group gets no anchor if it's already orphaned, as under `setsid`. If the anchor can't be started, nothing says so, and pausing goes on.
 - A helper has died while paused if it's gone, or a signal is killing it, when treecap comes to resume it. That includes one that ended by itself just as it was paused, or between something else's SIGCONT and the next sample. It's announced under the name that it was first paused with, and isn't in the reports.
