@@ -109,15 +109,24 @@ fn Job.collect_exits(edit self) -> Bool {
 
 fn Job.pass_on(edit self, signals: [SignalKind]) {
   if signals.is_empty() { return }
-  _ = tasks.sleep(hold_back)
+  @gather_signals(hold_back)
   witnessed = if edit @witness is some(witness) { witness.ask() } else { [] }
   for signal in signals {
     @forward(signal, was_for_group: witnessed.has(signal) or @witnessed_early.has(signal))
   }
 
   // The answer also covers the signals that came meanwhile, which are handled next.
-  while Inbox.next(0s) is :received(signal) { @unhandled.push(signal) }
+  @gather_signals(0s)
   @witnessed_early = witnessed.filter(signal => @unhandled.has(signal) or not signals.has(signal))
+}
+
+// Signals of one kind would merge if they were left in the inbox.
+fn Job.gather_signals(edit self, duration: Duration) {
+  deadline = Clock.monotonic() + duration
+  while Inbox.next(max(deadline - Clock.monotonic(), 0s)) is :received(signal) {
+    @unhandled.push(signal)
+    if Clock.monotonic() > deadline + hold_back { return }  // A flood mustn't hold up the samples.
+  }
 }
 
 fn Job.forward(self, signal: SignalKind, was_for_group: Bool) {

@@ -19,8 +19,8 @@ print(count)
 """
 
 
-def times_received(name, send, **popen):
-    job = start("--hard 1G", *python(COUNT), name, start_new_session=True, **popen)
+def times_received(name, send, options="--hard 1G", **popen):
+    job = start(options, *python(COUNT), name, start_new_session=True, **popen)
     job.stdout.readline()
     send(job.pid, signal.Signals[name])
     return int(finish(job, 0)[0])
@@ -88,6 +88,17 @@ def test_a_signal_to_treecap_and_then_to_the_job_as_timeout_sends():
         os.killpg(pid, number)
 
     assert times_received("SIGTERM", send) == 1
+
+
+def test_signals_in_quick_succession_each_arrive_once():
+    # Linux queues real-time signals, so the command can count every one.
+    for kill in [os.kill, os.killpg]:
+        def send(pid, number):
+            for _ in range(10):
+                kill(pid, number)
+                time.sleep(0.02)
+
+        assert times_received("SIGRTMIN", send, "--hard 1G --pause-at 1G") == 10
 
 
 def test_a_signal_that_treecap_was_started_ignoring():
