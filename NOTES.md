@@ -60,7 +60,7 @@
 - A paused helper that something else resumes is paused again at the next sample, whatever its total, and keeps its place. That's still one pause in the reports. One that something else suspended is resumed only by a stop.
 - A paused helper leaves the line and is resumed if it becomes a victim, if a sample shows it as kept, or if a turn comes to cover it.
 - A failed sample resumes them all. The turns stay, and pausing goes on at the next sample.
-- All are resumed at once, and pausing ends for good, when treecap has held a SIGTERM, SIGINT, SIGHUP or SIGQUIT for its 50 ms, when it begins to stop the main process, and when the leftovers' grace period begins. While `--wait` is waiting, pausing goes on. With a second copy in a terminal's foreground, a SIGINT or SIGQUIT to the first alone isn't passed on, and doesn't end it.
+- All are resumed at once, and pausing ends for good, when treecap gets SIGTERM, SIGINT, SIGHUP or SIGQUIT, when it begins to stop the main process, and when the leftovers' grace period begins. While `--wait` is waiting, pausing goes on. With a second copy in a terminal's foreground, a SIGINT or SIGQUIT to the first alone isn't passed on, and doesn't end it.
 - With `--pause-at`, every other signal that would kill treecap, such as SIGALRM, but for those that rule 9 excepts, is treated as SIGTERM is: it's passed on, and ends pausing and `--wait`. Otherwise it would break rule 9.
 - A helper that can't be paused, or whose process group is in another session and isn't that session's first, is announced once and runs on. It isn't tried again, but can still get a turn. One that can't be resumed is announced once, and tried again at each sample and at the end.
 - treecap's group gets no anchor if it's already orphaned, as under `setsid`. If the anchor can't be started, nothing says so, and pausing goes on.

@@ -30,11 +30,13 @@ pub fn StartError.explanation(self) -> Text {
   }
 }
 
+data Held { signal: SignalKind, since: MonotonicTime }
+
 pub type Job {
   child: exec.Child,
   witness: Witness?,
-  unhandled: List<SignalKind> = [],
-  witnessed_early: List<SignalKind> = [],  // before this program came to them
+  held: Deque<Held> = Deque(),
+  witnessed_at: Map<SignalKind, MonotonicTime> = Map(),  // when the witness last reported each
   pub readonly ending: Ending? = none,
   pub readonly was_asked_to_end: Bool = false,
 }
@@ -77,21 +79,26 @@ pub fn Job.witness_pid(self) -> Int? { @witness.map(witness => witness.pid()) }
 pub fn Job.wait(edit self, duration: Duration) {
   deadline = Clock.monotonic() + duration
   while Clock.monotonic() < deadline {
-    if @unhandled.is_empty() {
-      :received(signal) = Inbox.next(max(deadline - Clock.monotonic(), 0s)) else return
-      @unhandled.push(signal)
+    until = if @held.first() is some(first) {
+      min(first.since + hold_back, deadline)
+    } else {
+      deadline
     }
 
-    signals = replace(edit @unhandled, [])
-    @pass_on(signals.filter(signal => signal is not :chld))
-    has_just_ended = signals.has(:chld) and @collect_exits()
-    if signals.any(signal => signal is not (:chld | :usr1 | :usr2)) and not @was_asked_to_end {
-      @was_asked_to_end = true
-      return
-    }
-
-    if has_just_ended { return }
+    arrival = Inbox.next(max(until - Clock.monotonic(), 0s))
+    is_over = arrival is :received(signal) and @receive(signal)
+    @pass_on_what_is_due()
+    if is_over { return }
   }
+}
+
+// Returns whether the signal ends the wait.
+fn Job.receive(edit self, signal: SignalKind) -> Bool {
+  if signal is :chld { return @collect_exits() }
+  @held.push_back(Held { signal, since: Clock.monotonic() })
+  if signal is :usr1 | :usr2 or @was_asked_to_end { return false }
+  @was_asked_to_end = true
+  true
 }
 
 // Returns whether the main process has just ended.
@@ -107,25 +114,17 @@ fn Job.collect_exits(edit self) -> Bool {
   true
 }
 
-fn Job.pass_on(edit self, signals: [SignalKind]) {
-  if signals.is_empty() { return }
-  @gather_signals(hold_back)
-  witnessed = if edit @witness is some(witness) { witness.ask() } else { [] }
-  for signal in signals {
-    @forward(signal, was_for_group: witnessed.has(signal) or @witnessed_early.has(signal))
-  }
+fn Job.pass_on_what_is_due(edit self) {
+  while copy @held.first() is some(first) and Clock.monotonic() - first.since >= hold_back {
+    _ = @held.pop_front()
+    if edit @witness is some(witness) {
+      for signal in witness.ask() { @witnessed_at[signal] = Clock.monotonic() }
+    }
 
-  // The answer also covers the signals that came meanwhile, which are handled next.
-  @gather_signals(0s)
-  @witnessed_early = witnessed.filter(signal => @unhandled.has(signal) or not signals.has(signal))
-}
-
-// Signals of one kind would merge if they were left in the inbox.
-fn Job.gather_signals(edit self, duration: Duration) {
-  deadline = Clock.monotonic() + duration
-  while Inbox.next(max(deadline - Clock.monotonic(), 0s)) is :received(signal) {
-    @unhandled.push(signal)
-    if Clock.monotonic() > deadline + hold_back { return }  // A flood mustn't hold up the samples.
+    // An earlier answer can have had this signal, if the witness came to it first.
+    was_for_group =
+      @witnessed_at.get(first.signal) is some(time) and first.since - time <= hold_back
+    @forward(first.signal, was_for_group)
   }
 }
 

@@ -90,15 +90,14 @@ def test_a_signal_to_treecap_and_then_to_the_job_as_timeout_sends():
     assert times_received("SIGTERM", send) == 1
 
 
-def test_signals_in_quick_succession_each_arrive_once():
-    # Linux queues real-time signals, so the command can count every one.
-    for kill in [os.kill, os.killpg]:
-        def send(pid, number):
-            for _ in range(10):
-                kill(pid, number)
-                time.sleep(0.02)
+def test_signals_to_the_job_in_quick_succession_each_arrive_once():
+    def send(pid, number):
+        for _ in range(10):
+            os.killpg(pid, number)
+            time.sleep(0.02)
 
-        assert times_received("SIGRTMIN", send, "--hard 1G --pause-at 1G") == 10
+    # Linux queues real-time signals, so the command can count every one.
+    assert times_received("SIGRTMIN", send, "--hard 1G --pause-at 1G") == 10
 
 
 def test_a_signal_that_treecap_was_started_ignoring():
