@@ -1,8 +1,5 @@
 # Notes
 
-## Open questions
-- Rule 4 has a gap that /proc leaves. If several helpers never call exec, and have forks of their own in every sample, the memory that each took before its first sample is sure to count for only the largest. Such a tree can stay over the ceiling by the rest. Is that acceptable, or should it count in full, at the risk of stopping forks that really share it?
-
 ## Rules that must always hold
 1. My main process is stopped only when it has passed its own limit, or the tree is over the hard ceiling and no expendable helper remains.
 2. While my command runs, a helper is stopped only when the tree is over the hard ceiling. Helpers go in the order that I ranked them, the largest first within a rank, and never one that I asked to keep.
