@@ -24,6 +24,9 @@ pub data Config {
   pausing: Pausing? = none,
 }
 
+// Nearly every method takes samples, and any sample can raise the peak, and pause or resume
+// helpers. So `run` can keep its promises only if each method keeps the claims below this type. A
+// method's own claims say just what it adds to them.
 type Watch {
   config: Config,
   started: MonotonicTime,
@@ -33,11 +36,33 @@ type Watch {
   unstoppable: List<ProcessId> = [],
   latest: Sample = Sample {},  // the last sample that didn't fail
 }
+  // The user's settings never change.
+  claim every method { @config == old @config }
+
+  // The peak is the largest sample so far, and `latest` is a sample that was really taken.
+  claim every method { is_peak_so_far(@history.peak, old @history.peak) }
+  claim every method { is_sampled_since(@latest, old @latest) }
+
+  // Only an expendable helper is paused, and only a paused one is resumed.
+  claim every method {
+    before Tree.suspend(id) { (old @pauser).pausing is not none and is_expendable_now(id) }
+  }
+
+  claim every method {
+    before Tree.resume(id) { pauser.was_paused(id, old @pauser) }
+  }
+
+  // A paused helper is remembered until it's resumed. The exceptions never touch the pauser, and
+  // Stet refuses to put calls in order where none is made.
+  claim every method except [give_up_on, kill_latecomers, record_leftovers, send_to_each] {
+    pauser.keeps_count(@pauser, old @pauser)
+  }
 
 // Watches the tree until its run is over.
 pub fn run(config: Config) -> History {
   // The user's limits are enforced until the main process has ended.
-  claim Watch.enforce(limits: config.limits) called and Watch.enforce.calls.size == 1
+  claim Watch.enforce.calls.size == 1
+  claim before Watch.enforce(watch) { watch.config == config }
   claim before Watch.stop_leftovers(_) { last Tree.has_main_ended returned true }
   claim never uses Tree.signal except [Watch.enforce, Watch.stop_leftovers]
 
@@ -78,7 +103,7 @@ pub fn run(config: Config) -> History {
     pauser: Pauser(config.pausing),
   }
 
-  watch.enforce(config.limits)
+  watch.enforce()
   watch.stop_leftovers()
   kill_the_rest(watch.unstoppable)
   watch.pauser.resume_all()  // This is the last try for any that refused SIGCONT.
@@ -86,14 +111,16 @@ pub fn run(config: Config) -> History {
   watch.history
 }
 
-fn Watch.enforce(edit self, limits: Limits) {
+fn Watch.enforce(edit self) {
   proved require @unstoppable.is_empty()
 
   // The tree is checked again and again for as long as the main process runs.
   claim Tree.has_main_ended returned true
   claim before Tree.has_main_ended() {
-    after Tree.has_main_ended() returned false { Watch.check(limits: limits) called }
+    after Tree.has_main_ended() returned false { Watch.check called }
   }
+
+  claim before Watch.check(watch) { watch.config == old @config }
 
   // Each stop has a sample that was taken after every earlier stop was over.
   claim before Watch.stop(_, _) {
@@ -105,11 +132,6 @@ fn Watch.enforce(edit self, limits: Limits) {
     every id in watch.unstoppable { was_given_up_on(id) }
   }
 
-  claim is_peak_so_far(@history.peak, old @history.peak)
-  claim pauser.keeps_count(@pauser, old @pauser)
-  claim before Tree.resume(id) { pauser.was_paused(id, old @pauser) }
-  claim before Tree.suspend(id) { (old @pauser).pausing is not none and is_expendable_now(id) }
-  claim is_sampled_since(@latest, old @latest)
   claim lists_just_the_signaled(@history.stops, old @history.stops)
   claim never uses Watch.give_up_on except [Watch.stop]
   claim never uses Tree.signal except [Watch.check]
@@ -120,22 +142,22 @@ fn Watch.enforce(edit self, limits: Limits) {
     invariant is_sampled_since(@latest, old @latest)
     invariant pauser.keeps_count(@pauser, old @pauser)
 
-    @check(limits)
+    @check()
   }
 }
 
 // Stops one process if the tree is over a limit, and otherwise lets it run for an interval.
-fn Watch.check(edit self, limits: Limits) {
+fn Watch.check(edit self) {
   // Every stop is called for by the latest sample.
   claim before Watch.stop(watch, stop) {
     last Tree.measure returned :measured(sample)
-      and policy.is_justified(stop.verdict, sample, limits, watch.unstoppable)
+      and policy.is_justified(stop.verdict, sample, (old @config).limits, watch.unstoppable)
   }
 
   // No helper is stopped in place of a main process that is over its own limit.
   claim before Watch.stop(watch, stop) {
     last Tree.measure returned :measured(sample)
-      and policy.has_runaway_main(sample, limits, watch.unstoppable)
+      and policy.has_runaway_main(sample, (old @config).limits, watch.unstoppable)
         == (stop.verdict.reason is :over_own_limit)
   }
 
@@ -143,7 +165,8 @@ fn Watch.check(edit self, limits: Limits) {
   claim before Watch.stop(watch, _) {
     Tree.measure.calls.size == 2
       and every Tree.measure() returned answer {
-        answer is :measured(sample) and policy.calls_for_a_stop(sample, limits, watch.unstoppable)
+        answer is :measured(sample)
+          and policy.calls_for_a_stop(sample, (old @config).limits, watch.unstoppable)
       }
   }
 
@@ -153,7 +176,7 @@ fn Watch.check(edit self, limits: Limits) {
   claim Watch.stop called
     or any Tree.measure() returned answer {
       not (answer is :measured(sample)
-        and policy.calls_for_a_stop(sample, limits, old @unstoppable))
+        and policy.calls_for_a_stop(sample, (old @config).limits, old @unstoppable))
     }
 
   // The tree is never left to run for longer than an interval without an attempt to measure it.
@@ -164,18 +187,12 @@ fn Watch.check(edit self, limits: Limits) {
   }
 
   claim every id in @unstoppable { (old @unstoppable).has(id) or was_given_up_on(id) }
-  claim @config == old @config
-  claim is_peak_so_far(@history.peak, old @history.peak)
-  claim pauser.keeps_count(@pauser, old @pauser)
-  claim before Tree.resume(id) { pauser.was_paused(id, old @pauser) }
-  claim before Tree.suspend(id) { (old @pauser).pausing is not none and is_expendable_now(id) }
-  claim is_sampled_since(@latest, old @latest)
   claim lists_just_the_signaled(@history.stops, old @history.stops)
   claim never uses Tree.signal except [Watch.stop]
 
   // Processes are read one at a time, so a sample can add up sizes that were never held together.
   // An excess has to show in a second sample, taken at once.
-  if @propose_stop(limits) is not none and @propose_stop(limits) is some(stop) {
+  if @propose_stop() is not none and @propose_stop() is some(stop) {
     prove pauser.keeps_count(@pauser, old @pauser)
     @stop(stop)
   } else {
@@ -185,22 +202,15 @@ fn Watch.check(edit self, limits: Limits) {
 }
 
 // Takes a sample, and returns the stop that it calls for.
-fn Watch.propose_stop(edit self, limits: Limits) -> Stop? {
-  claim pauser.keeps_count(@pauser, old @pauser)
-  claim is_sampled_since(@latest, old @latest)
+fn Watch.propose_stop(edit self) -> Stop? {
   claim @unstoppable == old @unstoppable
 
   sample = try @measure()
-  verdict = try policy.choose_victim(sample, limits, @unstoppable)
+  verdict = try policy.choose_victim(sample, @config.limits, @unstoppable)
   Stop { verdict, total_kib: sample.total_kib() }
 }
 
 fn Watch.is_waiting_for_helpers(edit self) -> Bool {
-  claim is_sampled_since(@latest, old @latest)
-  claim pauser.keeps_count(@pauser, old @pauser)
-  claim before Tree.resume(id) { pauser.was_paused(id, old @pauser) }
-  claim before Tree.suspend(id) { (old @pauser).pausing is not none and is_expendable_now(id) }
-
   if not @config.waits_for_helpers or Tree.was_asked_to_end() or @history.was_main_stopped() {
     return false
   }
@@ -224,11 +234,6 @@ fn Watch.has_only_the_unstoppable(self, sample: Sample) -> Bool {
 
 fn Watch.stop(edit self, stop: Stop) {
   claim before Tree.signal(id, _) { id == stop.verdict.victim.id }
-  claim is_peak_so_far(@history.peak, old @history.peak)
-  claim pauser.keeps_count(@pauser, old @pauser)
-  claim before Tree.resume(id) { pauser.was_paused(id, old @pauser) }
-  claim before Tree.suspend(id) { (old @pauser).pausing is not none and is_expendable_now(id) }
-  claim is_sampled_since(@latest, old @latest)
   claim lists_just_the_signaled(@history.stops, old @history.stops)
 
   // It doesn't just wait for the victim to end.
@@ -257,10 +262,6 @@ fn Watch.stop(edit self, stop: Stop) {
 
 // Stops the helpers that have outlived the main process, since they'd run on with no ceiling.
 fn Watch.stop_leftovers(edit self) {
-  claim is_peak_so_far(@history.peak, old @history.peak)
-  claim pauser.keeps_count(@pauser, old @pauser)
-  claim before Tree.resume(id) { pauser.was_paused(id, old @pauser) }
-  claim before Tree.suspend(id) { (old @pauser).pausing is not none and is_expendable_now(id) }
   claim lists_just_the_signaled(@history.stops, old @history.stops)
 
   @pauser.end()
@@ -317,12 +318,6 @@ fn Watch.record_leftovers(edit self, helpers: [Member], sample: Sample) {
 // Some are about to finish, as a `tee` is that's writing the last of the output. They get one grace
 // period, as long as they stay under the ceiling.
 fn Watch.let_leftovers_finish(edit self) {
-  claim is_peak_so_far(@history.peak, old @history.peak)
-  claim pauser.keeps_count(@pauser, old @pauser)
-  claim before Tree.resume(id) { pauser.was_paused(id, old @pauser) }
-  claim before Tree.suspend(id) { (old @pauser).pausing is not none and is_expendable_now(id) }
-  claim is_sampled_since(@latest, old @latest)
-
   started = Clock.monotonic()
   while Clock.monotonic() - started < @config.grace and Tree.has_orphans() {
     if @measure() is some(sample)
@@ -361,11 +356,6 @@ fn kill_the_rest(unstoppable: [ProcessId]) {
 // forks and exits during it and the child, so one that has none is checked by another.
 fn Watch.find_leftovers(edit self) -> Sample {
   claim is_sampled_since(result, Sample {})
-  claim is_peak_so_far(@history.peak, old @history.peak)
-  claim pauser.keeps_count(@pauser, old @pauser)
-  claim before Tree.resume(id) { pauser.was_paused(id, old @pauser) }
-  claim before Tree.suspend(id) { (old @pauser).pausing is not none and is_expendable_now(id) }
-  claim is_sampled_since(@latest, old @latest)
   claim @history.stops == old @history.stops
 
   for _ in 0..2 {
@@ -383,11 +373,6 @@ fn Watch.kill_after_grace(edit self, targets: [Member], total_kib: Int) {
   claim every target in targets { has_ended(target.id) or was_given_up_on(target.id) }
   claim every Tree.signal(id, _) returned _ { targets.any(target => target.id == id) }
   claim @history.stops == old @history.stops
-  claim is_peak_so_far(@history.peak, old @history.peak)
-  claim pauser.keeps_count(@pauser, old @pauser)
-  claim before Tree.resume(id) { pauser.was_paused(id, old @pauser) }
-  claim before Tree.suspend(id) { (old @pauser).pausing is not none and is_expendable_now(id) }
-  claim is_sampled_since(@latest, old @latest)
 
   // A grace period mustn't be the time in which the machine freezes. So it ends early if the tree
   // grows by another tenth of the ceiling.
@@ -404,11 +389,6 @@ fn Watch.kill(edit self, targets: [Member]) {
 
   claim every id in @unstoppable { (old @unstoppable).has(id) or was_given_up_on(id) }
   claim every target in targets { has_ended(target.id) or was_given_up_on(target.id) }
-  claim is_peak_so_far(@history.peak, old @history.peak)
-  claim pauser.keeps_count(@pauser, old @pauser)
-  claim before Tree.resume(id) { pauser.was_paused(id, old @pauser) }
-  claim before Tree.suspend(id) { (old @pauser).pausing is not none and is_expendable_now(id) }
-  claim is_sampled_since(@latest, old @latest)
   claim every Tree.signal(id, _) returned _ { targets.any(target => target.id == id) }
 
   killed = @send_to_each(targets, :kill)
@@ -431,11 +411,6 @@ fn Watch.wait_for(
   timeout: Duration,
   max_kib: Int? = none,
 ) -> List<Member> {
-  claim is_peak_so_far(@history.peak, old @history.peak)
-  claim pauser.keeps_count(@pauser, old @pauser)
-  claim before Tree.resume(id) { pauser.was_paused(id, old @pauser) }
-  claim before Tree.suspend(id) { (old @pauser).pausing is not none and is_expendable_now(id) }
-  claim is_sampled_since(@latest, old @latest)
   claim every survivor in result { targets.has(survivor) and is_in_every_sample(survivor.id) }
   claim every target in targets { result.has(target) or has_ended(target.id) }
   claim if max_kib is none { result.is_empty() or has_clock_advanced_by(timeout) }
@@ -494,11 +469,6 @@ fn Watch.give_up_on(edit self, target: Member, why: Str) {
 
 // A sample that fails doesn't end the run, since the command would be killed along with it.
 fn Watch.measure(edit self) -> Sample? {
-  claim is_peak_so_far(@history.peak, old @history.peak)
-  claim pauser.keeps_count(@pauser, old @pauser)
-  claim before Tree.resume(id) { pauser.was_paused(id, old @pauser) }
-  claim before Tree.suspend(id) { (old @pauser).pausing is not none and is_expendable_now(id) }
-
   // The script is asked for once with a warning, and never without one. It gets the sample's total.
   claim Tree.request_script.calls.size == Watch.warn.calls.size
   claim Watch.warn.calls.size
