@@ -190,9 +190,8 @@ fn Watch.check(edit self) {
   claim lists_just_the_signaled(@history.stops, old @history.stops)
   claim never uses Tree.signal except [Watch.stop]
 
-  // Processes are read one at a time, so a sample can add up sizes that were never held together.
-  // An excess has to show in a second sample, taken at once.
-  if @propose_stop() is not none and @propose_stop() is some(stop) {
+  proposal = with_second_look(() => @propose_stop(), when: found => found is not none)
+  if proposal is some(stop) {
     prove pauser.keeps_count(@pauser, old @pauser)
     @stop(stop)
   } else {
@@ -216,7 +215,7 @@ fn Watch.is_waiting_for_helpers(edit self) -> Bool {
   }
 
   // The end of the wait stops every helper, so like any stop it takes a second look.
-  @has_helpers_to_wait_for() or @has_helpers_to_wait_for()
+  with_second_look(() => @has_helpers_to_wait_for(), when: has_any => not has_any)
 }
 
 // Kept helpers that pass the ceiling by themselves end the wait, as they'd have ended the main
@@ -358,12 +357,13 @@ fn Watch.find_leftovers(edit self) -> Sample {
   claim is_sampled_since(result, Sample {})
   claim @history.stops == old @history.stops
 
-  for _ in 0..2 {
-    sample = @measure() else continue
-    if not @leftovers_in(sample).is_empty() { return sample }
-  }
+  with_second_look(() => @look_for_leftovers(), when: found => found is none) else Sample {}
+}
 
-  Sample {}
+// Takes a sample, and returns it if it has leftovers.
+fn Watch.look_for_leftovers(edit self) -> Sample? {
+  sample = try @measure()
+  if @leftovers_in(sample).is_empty() { none } else { sample }
 }
 
 // The targets were sent SIGTERM when the tree used `total_kib`.
@@ -501,6 +501,14 @@ fn Watch.measure(edit self) -> Sample? {
   @history.add_failed_sample()
   @pauser.resume_all()
   none
+}
+
+// Processes are read one at a time, so a sample can add up sizes that were never held together, or
+// miss a process. So `when` an answer would lead to a step that can't be taken back, this looks
+// again at once, and goes by the second answer.
+inline fn with_second_look<T>(look: fn() -> T, when: fn(T) -> Bool) -> T {
+  first = look()
+  if when(first) { look() } else { first }
 }
 
 fn Watch.warn(self, sample: Sample) {
