@@ -30,8 +30,8 @@ type Watch {
   history: History,
   alarm: Alarm,
   pauser: Pauser,
-  unstoppable: List<ProcessId> = [],
-  latest: Sample = Sample {},  // the last sample that didn't fail
+  unstoppable: List<ProcessId> = [],  // those that have been given up on
+  latest: Sample = Sample {},         // the last sample that didn't fail
 }
   // The user's settings never change.
   claim every method { @config == old @config }

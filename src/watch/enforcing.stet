@@ -1,10 +1,12 @@
 // Holds the tree to its limits, one stop at a time.
 part of watch
 
+// Returns once the main process has ended, and any wait for its helpers is over.
 fn Watch.enforce(edit self) {
   proved require @unstoppable.is_empty()
 
-  // The tree is checked again and again for as long as the main process runs.
+  // The tree is checked again and again for as long as the main process runs, and always against
+  // the same limits.
   claim Tree.has_main_ended returned true
   claim before Tree.has_main_ended() {
     after Tree.has_main_ended() returned false { Watch.check called }
@@ -22,8 +24,10 @@ fn Watch.enforce(edit self) {
     every id in watch.unstoppable { was_given_up_on(id) }
   }
 
-  claim lists_just_the_signaled(@history.stops, old @history.stops)
   claim never uses Watch.give_up_on except [Watch.stop]
+
+  // Every signal and every sleep is in `check`, and each process that's signaled is listed.
+  claim lists_just_the_signaled(@history.stops, old @history.stops)
   claim never uses Tree.signal except [Watch.check]
   claim never uses Tree.let_run except [Watch.check]
 
@@ -76,13 +80,17 @@ fn Watch.check(edit self) {
       and after Tree.let_run(_) returned _ { Tree.measure called }
   }
 
-  claim every id in @unstoppable { (old @unstoppable).has(id) or was_given_up_on(id) }
-  claim lists_just_the_signaled(@history.stops, old @history.stops)
+  // Only a stop sends a signal, and only to a process that a sample has shown, which it lists.
   claim never uses Tree.signal except [Watch.stop]
+  claim before Tree.signal(id, _) { was_sampled(id) }
+  claim lists_just_the_signaled(@history.stops, old @history.stops)
+
+  claim adds_only_the_given_up(@unstoppable, old @unstoppable)
 
   proposal = with_second_look(() => @propose_stop(), when: found => found is not none)
   if proposal is some(stop) {
     prove pauser.keeps_count(@pauser, old @pauser)
+    prove was_sampled(stop.verdict.victim.id)
     @stop(stop)
   } else {
     prove pauser.keeps_count(@pauser, old @pauser)
@@ -100,6 +108,7 @@ fn Watch.propose_stop(edit self) -> Stop? {
 }
 
 fn Watch.stop(edit self, stop: Stop) {
+  // Only the victim is signaled, and it's listed just if a signal reached it.
   claim before Tree.signal(id, _) { id == stop.verdict.victim.id }
   claim lists_just_the_signaled(@history.stops, old @history.stops)
 

@@ -9,11 +9,13 @@ const kill_timeout = 10s
 
 // The targets were sent SIGTERM when the tree used `total_kib`.
 fn Watch.kill_after_grace(edit self, targets: [Member], total_kib: Int) {
+  // Only the targets are signaled, and the caller has listed their stops.
   claim before Tree.signal(id, _) { targets.any(target => target.id == id) }
-
-  claim every target in targets { has_ended(target.id) or was_given_up_on(target.id) }
-  claim every Tree.signal(id, _) returned _ { targets.any(target => target.id == id) }
+  claim has_signaled_only(targets)
   claim @history.stops == old @history.stops
+
+  // It returns only once each of them has ended, or has been given up on.
+  claim every target in targets { has_ended(target.id) or was_given_up_on(target.id) }
 
   // A grace period mustn't be the time in which the machine freezes. So it ends early if the tree
   // grows by another tenth of the ceiling.
@@ -23,14 +25,16 @@ fn Watch.kill_after_grace(edit self, targets: [Member], total_kib: Int) {
 }
 
 fn Watch.kill(edit self, targets: [Member]) {
+  // Only the targets are signaled, and each of them ends or is given up on.
   claim before Tree.signal(id, _) { targets.any(target => target.id == id) }
+  claim has_signaled_only(targets)
+  claim every target in targets { has_ended(target.id) or was_given_up_on(target.id) }
+
+  // It gives up only on a process that can't be signaled, or that outlives SIGKILL.
+  claim adds_only_the_given_up(@unstoppable, old @unstoppable)
   claim before Watch.give_up_on(_, target, _) {
     Tree.signal(target.id) returned :refused(_) or has_outlived_sigkill(target.id)
   }
-
-  claim every id in @unstoppable { (old @unstoppable).has(id) or was_given_up_on(id) }
-  claim every target in targets { has_ended(target.id) or was_given_up_on(target.id) }
-  claim every Tree.signal(id, _) returned _ { targets.any(target => target.id == id) }
 
   killed = @send_to_each(targets, :kill)
   survivors = @wait_for(killed, kill_timeout)
@@ -52,8 +56,11 @@ fn Watch.wait_for(
   timeout: Duration,
   max_kib: Int? = none,
 ) -> List<Member> {
+  // A target is returned if every sample showed it, and otherwise it has ended.
   claim every survivor in result { targets.has(survivor) and is_in_every_sample(survivor.id) }
   claim every target in targets { result.has(target) or has_ended(target.id) }
+
+  // Only `max_kib` cuts the wait short, and waiting gives up on nobody.
   claim if max_kib is none { result.is_empty() or has_clock_advanced_by(timeout) }
   claim @unstoppable == old @unstoppable
 
@@ -76,8 +83,11 @@ fn Watch.wait_for(
 
 // Returns the targets that the signal reached.
 fn Watch.send_to_each(edit self, targets: [Member], force: Force) -> List<Member> {
+  // Only the targets are signaled.
   claim before Tree.signal(id, _) { targets.any(target => target.id == id) }
-  claim every Tree.signal(id, _) returned _ { targets.any(target => target.id == id) }
+  claim has_signaled_only(targets)
+
+  // The result has all those that the signal reached, and no others.
   claim every Tree.signal(id, _) returned answer {
     if answer is :sent { result.any(target => target.id == id) }
   }
@@ -86,7 +96,8 @@ fn Watch.send_to_each(edit self, targets: [Member], force: Force) -> List<Member
     targets.has(target) and Tree.signal(target.id, force) returned :sent
   }
 
-  claim every id in @unstoppable { (old @unstoppable).has(id) or was_given_up_on(id) }
+  // Each of the rest has ended, or is given up on.
+  claim adds_only_the_given_up(@unstoppable, old @unstoppable)
   claim every target in targets {
     result.has(target) or has_ended(target.id) or was_given_up_on(target.id)
   }

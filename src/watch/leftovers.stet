@@ -53,6 +53,7 @@ fn Watch.leftovers_in(self, sample: Sample) -> List<Member> {
 }
 
 fn Watch.record_leftovers(edit self, helpers: [Member], sample: Sample) {
+  // The stops gain these helpers, and nothing else changes in them.
   claim every stop in old @history.stops { @history.stops.has(stop) }
   claim every helper in helpers { is_listed(helper.id, @history.stops) }
   claim every stop in @history.stops {

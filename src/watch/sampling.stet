@@ -1,7 +1,8 @@
 // Takes each sample, and does what any sample may call for: a warning, or a pause.
 part of watch
 
-// A sample that fails doesn't end the run, since the command would be killed along with it.
+// Every sample is taken here, so that none is missed by the peak, the alarm or the pauser. One that
+// fails doesn't end the run, since the command would be killed along with it.
 fn Watch.measure(edit self) -> Sample? {
   // The script is asked for once with a warning, and never without one. It gets the sample's total.
   claim Tree.request_script.calls.size == Watch.warn.calls.size
@@ -37,6 +38,7 @@ fn Watch.measure(edit self) -> Sample? {
   none
 }
 
+// Warns the whole tree, says so, and asks for the --on-warn script.
 fn Watch.warn(self, sample: Sample) {
   signal = @config.warning_signal
   var warned = 0
@@ -55,7 +57,7 @@ fn Watch.warn(self, sample: Sample) {
 
 // Processes are read one at a time, so a sample can add up sizes that were never held together, or
 // miss a process. So `when` an answer would lead to a step that can't be taken back, this looks
-// again at once, and goes by the second answer.
+// again at once, and goes by the second answer. It's inline so that a caller's proof can follow it.
 inline fn with_second_look<T>(look: fn() -> T, when: fn(T) -> Bool) -> T {
   first = look()
   if when(first) { look() } else { first }

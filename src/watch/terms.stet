@@ -6,16 +6,19 @@ spec fn was_sampled(id: ProcessId) -> Bool {
   any Tree.measure() returned :measured(sample) { sample.members.any(member => member.id == id) }
 }
 
+// `sample` is still the `earlier` one, or else has been taken since.
 spec fn is_sampled_since(sample: Sample, earlier: Sample) -> Bool {
   sample == earlier or Tree.measure returned :measured(sample)
 }
 
+// Samples that failed don't count.
 spec fn is_in_every_sample(id: ProcessId) -> Bool {
   every Tree.measure() returned answer {
     if answer is :measured(sample) { sample.members.any(member => member.id == id) }
   }
 }
 
+// The latest attempt at a sample succeeded, and shows the process as an expendable helper.
 spec fn is_expendable_now(id: ProcessId) -> Bool {
   last Tree.measure returned :measured(sample) and line.shows_expendable(sample, id)
 }
@@ -46,12 +49,23 @@ spec fn lists_just_the_signaled(stops: [Stop], earlier: [Stop]) -> Bool {
     }
 }
 
+// Every signal that has been tried was for one of the targets.
+spec fn has_signaled_only(targets: [Member]) -> Bool {
+  every Tree.signal(id, _) returned _ { targets.any(target => target.id == id) }
+}
+
+// A signal found the process gone, or a sample didn't have it.
 spec fn has_ended(id: ProcessId) -> Bool {
   Tree.signal(id) returned :gone or not is_in_every_sample(id)
 }
 
 spec fn was_given_up_on(id: ProcessId) -> Bool {
   any Watch.give_up_on(_, target, _) returned _ { target.id == id }
+}
+
+// Besides the `earlier` ones, only processes that have since been given up on are `unstoppable`.
+spec fn adds_only_the_given_up(unstoppable: [ProcessId], earlier: [ProcessId]) -> Bool {
+  every id in unstoppable { earlier.has(id) or was_given_up_on(id) }
 }
 
 // The process was sent SIGKILL. Since then 10 s have passed, and it has been in every sample.

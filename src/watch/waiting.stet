@@ -1,6 +1,7 @@
 // --wait, which goes on enforcing the limits after the main process has ended.
 part of watch
 
+// Call this once the main process has ended.
 fn Watch.is_waiting_for_helpers(edit self) -> Bool {
   if not @config.waits_for_helpers or Tree.was_asked_to_end() or @history.was_main_stopped() {
     return false
