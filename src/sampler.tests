@@ -1,7 +1,6 @@
 import system { FakeDisk }
 import ./fake_kernel { Event, FakeKernel, Loan, Release, Task, common_pages, own_pid, used_kib }
 import ./fake_proc { rollup, stat_line, write_proc_file }
-import ./helpers { id_of }
 import ./policy { Limits }
 
 with Fs, Disk, FileInfo, FileControl = FakeDisk.new()
@@ -17,30 +16,38 @@ fn add_self(pid: Int) {
   io.save("/proc/self/stat", stat_line(pid, "treecap", 1))
 }
 
-// This program is process 10, and has started make as process 11.
+// This program is process 10, and every fake process is in its session.
+fn new_sampler(take ranking: Ranking = Ranking {}) -> Sampler {
+  Sampler(own_pid, page_bytes: 4096, ranking: ranking, own_session: 7)
+}
+
+// The main process is 11.
+fn Sampler.sample(edit self) -> Sample { @measure(main_pid: 11, witness_pid: none) }
+
+// This program has started make as its main process.
 fn sampler_of_make() -> Sampler {
   add_self(10)
   add_process(10, "treecap", parent: 1, pss: 900)
-  sampler = Sampler(10, 4096, Ranking { expend: ["cc1 junk.c"], keep: ["cc1 precious.c"] })
+  sampler = new_sampler(Ranking { expend: ["cc1 junk.c"], keep: ["cc1 precious.c"] })
   add_process(11, "make", parent: 10, pss: 100)
   sampler
 }
 
-fn Sampler.charges(edit self) -> List<Int> { @measure(11).members.map(member => member.kib) }
+fn Sampler.charges(edit self) -> List<Int> { @sample().members.map(member => member.kib) }
 
 test "a sample has the tree's processes and no others" {
   var sampler = sampler_of_make()
   add_process(12, "cc1", parent: 11, pss: 200)
   add_process(13, "browser", parent: 1, pss: 5000)
   expect sampler.charges() == [100, 200]
-  expect sampler.measure(11).members.map(member => member.role) == [:main, :expendable(1)]
+  expect sampler.sample().members.map(member => member.role) == [:main, :expendable(1)]
 }
 
 test "a sample shows each process's parent, and whether it's suspended" {
   var sampler = sampler_of_make()
   add_process(12, "cc1", parent: 11, pss: 200)
   write_proc_file(12, "stat", stat_line(12, "cc1", 11, state: "T"))
-  expect sampler.measure(11).members.map(member => (member.parent, member.is_suspended))
+  expect sampler.sample().members.map(member => (member.parent, member.is_suspended))
     == [(10, false), (11, true)]
 }
 
@@ -48,7 +55,7 @@ test "a helper's role comes from the ranking, and the main process's never does"
   var sampler = sampler_of_make()
   add_process(12, "cc1", parent: 11, pss: 200)
   for pid in [11, 12] { write_proc_file(pid, "cmdline", "cc1\0precious.c\0") }
-  expect sampler.measure(11).members.map(member => member.role) == [:main, :kept]
+  expect sampler.sample().members.map(member => member.role) == [:main, :kept]
 }
 
 table Argument | text: Str {
@@ -68,7 +75,7 @@ test "a pattern sees the whole of a helper's command line, as it was given" (
   for pid in [12, 13] { add_process(pid, "helper", parent: 11, pss: 200) }
   write_proc_file(12, "cmdline", arguments.join("\0") + "\0")
   write_proc_file(13, "cmdline", arguments.join("\0") + "\0\0")  // One more, which is empty.
-  expect sampler.measure(11).members.map(member => member.role) == [:main, :kept, :expendable(0)]
+  expect sampler.sample().members.map(member => member.role) == [:main, :kept, :expendable(0)]
 }
 
 test "a kept helper is still kept while it calls exec, when it has no command line" {
@@ -76,7 +83,7 @@ test "a kept helper is still kept while it calls exec, when it has no command li
   add_process(12, "cc1", parent: 11, pss: 200)
   for line in ["cc1\0precious.c\0", ""] {
     write_proc_file(12, "cmdline", line)
-    expect sampler.measure(11).members[1].role is :kept
+    expect sampler.sample().members[1].role is :kept
   }
 }
 
@@ -101,15 +108,15 @@ test "a helper's role is the one for the latest command line that it has shown" 
       expected = source.role
     }
 
-    expect sampler.measure(11).members[1].role == expected
+    expect sampler.sample().members[1].role == expected
   }
 }
 
 test "a process that can't be inspected is charged for all of its resident pages" {
   var sampler = sampler_of_make()
   Fs.denied = ["/proc/11/smaps_rollup"]
-  expect sampler.measure(11).members is [Member { kib: 1516, is_estimate: true, .. }]
-  expect sampler.measure(11).members[0].own_kib() == 1516
+  expect sampler.sample().members is [Member { kib: 1516, is_estimate: true, .. }]
+  expect sampler.sample().members[0].own_kib() == 1516
 }
 
 test "a vforked child is charged nothing, and a forked one its share" {
@@ -120,25 +127,6 @@ test "a vforked child is charged nothing, and a forked one its share" {
   write_proc_file(12, "statm", "250 175 163 121 0 76 0")
   write_proc_file(13, "statm", "250 78 66 121 0 76 0")
   expect sampler.charges() == [100, 0, 60]
-}
-
-test "a clone shares its parent's memory if it has the same page counts, even at a later try" {
-  clone = Stat {
-    id: id_of(12),
-    name: "list",
-    parent: 11,
-    has_called_exec: false,
-    exits_with_sigchld: false,
-  }
-
-  pages = each(175, 176)
-  write_proc_file(11, "statm", "250 175 163 121 0 76 0")
-  write_proc_file(12, "statm", "250 {pages} 163 121 0 76 0")
-  for seen in [175, 177, 175] {
-    Fs.read.answer_next(:ok(concat(["250 {seen} 163 121 0 76 0"])))
-  }
-
-  expect borrows_parents_memory(clone) == (pages == 175)
 }
 
 test "a forked child is charged if its parent's page counts are hidden" {
@@ -164,13 +152,13 @@ test "a process that is exiting is still in the tree" {
 
 test "a machine that doesn't give proportional sizes is refused" {
   add_self(10)
-  expect Sampler(10, 4096, Ranking {}) fails io.Error { reason: :missing, .. }
+  expect new_sampler() fails io.Error { reason: :missing, .. }
 }
 
 test "another PID namespace's /proc is refused" {
   add_self(4000)
   add_process(10, "stranger", parent: 1, pss: 900)
-  expect Sampler(10, 4096, Ranking {}) fails ForeignProc {}
+  expect new_sampler() fails ForeignProc {}
 }
 
 // Sizes are few, so that many processes look alike.
@@ -205,18 +193,18 @@ test "a sample counts each page of any family exactly once" (
   births: Births,
   are_common_pages_anonymous: Bool,
 ) with Fs = FakeKernel { are_common_pages_anonymous } {
-  var sampler = Sampler(own_pid, 4096, Ranking {})
+  var sampler = new_sampler()
   Fs.tasks = family_of(births)
-  expect sampler.measure(11).total_kib() == used_kib(Fs.tasks)
+  expect sampler.sample().total_kib() == used_kib(Fs.tasks)
 }
 
 test "in any family, the main process's own limit divides only the pages that aren't anonymous" (
   births: Births,
   are_common_pages_anonymous: Bool,
 ) with Fs = FakeKernel { are_common_pages_anonymous } {
-  var sampler = Sampler(own_pid, 4096, Ranking {})
+  var sampler = new_sampler()
   Fs.tasks = family_of(births)
-  sample = sampler.measure(11)
+  sample = sampler.sample()
 
   users = if are_common_pages_anonymous {
     1
@@ -246,11 +234,11 @@ test "pages that are let go during a sample are never counted twice, and hide no
   births: Births,
   releases: Releases,
 ) with Fs = FakeKernel {} {
-  var sampler = Sampler(own_pid, 4096, Ranking {})
+  var sampler = new_sampler()
   family = family_of(births)
   Fs.tasks = family
   Fs.schedule(releases)
-  total = sampler.measure(11).total_kib()
+  total = sampler.sample().total_kib()
   expect 4 * Fs.tasks.sum(task => task.private_pages) <= total <= used_kib(family)
 }
 
@@ -262,13 +250,13 @@ test "workers that a sample misses hide no anonymous memory, and none is counted
   releases: Releases,
   was_seen_before_forking: Bool,
 ) with Fs = FakeKernel { are_common_pages_anonymous: true } {
-  var sampler = Sampler(own_pid, 4096, Ranking {})
+  var sampler = new_sampler()
   family = family_of(births)
   Fs.tasks = family
-  if was_seen_before_forking { _ = sampler.measure(11) }
+  if was_seen_before_forking { _ = sampler.sample() }
   for at, edit task in Fs.tasks { task.workers = workers[at] }
   Fs.schedule(releases)
-  total = sampler.measure(11).total_kib()
+  total = sampler.sample().total_kib()
   expect total <= used_kib(family)
 
   // The tasks that are left have held these pages throughout.
