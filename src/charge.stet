@@ -4,27 +4,31 @@ import io
 import ./procfs { Malformed, Stat, Usage }
 import ./sample { Kib, ProcessId }
 
+// Anonymous memory, such as a heap, is shared only through fork. So each anonymous page that a
+// process holds was either inherited from its parent or allocated by the process itself. /proc
+// doesn't say which, so those two amounts are known only as bounds.
 pub data Charge {
-  kib: Kib,
-  anonymous_kib: Kib = 0,
-  is_estimate: Bool = false,
-  // At most this much of its anonymous memory came from its parent. It's none if that's unknown.
-  inherited_kib: Kib? = none,
+  kib: Kib,                // what it adds to the tree's total
+  anonymous_kib: Kib = 0,  // all the anonymous memory that it holds, whoever shares it
+  // The most of `anonymous_kib` that it can have inherited. It's none if that's unknown.
+  max_inherited_kib: Kib? = none,
+  is_estimate: Bool = false,  // It can't be inspected, so `kib` has all of its resident pages.
 }
 
-// The anonymous memory that it took for itself. No page is in this amount for two processes.
-fn Charge.made_kib(self) -> Int {
-  max(@anonymous_kib - (@inherited_kib else @anonymous_kib), 0)
+// The least of `anonymous_kib` that it allocated itself. No page is in this amount for two
+// processes.
+fn Charge.min_self_allocated_kib(self) -> Int {
+  max(@anonymous_kib - (@max_inherited_kib else @anonymous_kib), 0)
 }
 
-// The most of the charge that can be for anonymous memory.
-fn Charge.anonymous_share(self) -> Kib {
+// The part of `kib` that's taken to be for anonymous memory, which is the most that can be.
+fn Charge.charged_anonymous_kib(self) -> Kib {
   if @is_estimate { @kib } else { min(@kib, @anonymous_kib) }
 }
 
 pub type Charger {
   page_bytes: Int,
-  inherited: Map<ProcessId, Kib> = Map(),  // the least that each process has been seen to share
+  max_inherited: Map<ProcessId, Kib> = Map(),  // as the last sample found it for each process
 }
 
 pub fn Charger.new(page_bytes: Int) -> Charger { Charger { page_bytes } }
@@ -37,13 +41,13 @@ pub fn Charger.charges_for(edit self, processes: [Stat]) -> List<Charge> {
   }
 
   readings = processes.map(process => @charge_for(process))
-  var charges = List<Charge>(), inherited = Map<ProcessId, Kib>()
+  var charges = List<Charge>(), max_inherited = Map<ProcessId, Kib>()
   for at, process in processes {
     charges.push(@confirm(process, readings[at]))
-    if readings[at].inherited_kib is some(kib) { inherited[process.id] = kib }
+    if readings[at].max_inherited_kib is some(kib) { max_inherited[process.id] = kib }
   }
 
-  @inherited = inherited
+  @max_inherited = max_inherited
   make_up_for_missed_forks(edit charges)
   charges
 }
@@ -62,15 +66,16 @@ fn Charger.charge_for(self, process: Stat) -> Charge {
   Charge {
     kib: usage.proportional_kib,
     anonymous_kib: usage.anonymous_kib,
-    inherited_kib: @most_inherited_by(process, usage),
+    max_inherited_kib: @max_inherited_by(process, usage),
   }
 }
 
 // A process gets its parent's pages only as it's forked, and gives them all up at exec. One that it
 // has since been seen to have to itself is its own, whoever shares it now.
-fn Charger.most_inherited_by(self, process: Stat, usage: Usage) -> Kib {
+fn Charger.max_inherited_by(self, process: Stat, usage: Usage) -> Kib {
   if process.has_called_exec { return 0 }
-  min(usage.shared_anonymous_kib, @inherited.get(process.id) else usage.shared_anonymous_kib)
+  shared_kib = usage.max_shared_anonymous_kib
+  min(shared_kib, @max_inherited.get(process.id) else shared_kib)
 }
 
 // Processes are read one at a time, so one that lets go of shared pages after it was read leaves
@@ -87,7 +92,7 @@ fn Charger.confirm(self, listed: Stat, reading: Charge) -> Charge {
   Charge {
     ..smaller,
     anonymous_kib: min(reading.anonymous_kib, second.anonymous_kib),
-    inherited_kib: reading.inherited_kib,
+    max_inherited_kib: reading.max_inherited_kib,
   }
 }
 
@@ -122,24 +127,25 @@ fn has_parents_page_counts(process: Stat) -> Bool {
 }
 
 // A fork that begins or ends during a sample takes a share of its parent's pages, and is charged
-// nothing. But the tree has at least the anonymous memory that its processes made, and at least all
-// that any one of them holds. What the charges lack of either goes to those that hold it.
+// nothing. But the tree has at least the anonymous memory that its processes allocated, and at
+// least all that any one of them holds. What the charges lack of either goes to those that hold it.
 fn make_up_for_missed_forks(edit charges: List<Charge>) {
   claim charges.size == (old charges).size
   claim every holder in charges { holder.anonymous_kib <= charges.sum(charge => charge.kib) }
 
-  cover_what_was_made(edit charges)
+  cover_self_allocated(edit charges)
   largest = charges.find_max_by(charge => charge.anonymous_kib) else return
-  lacking = charges[largest].anonymous_kib - charges.sum(charge => charge.anonymous_share())
+  lacking = charges[largest].anonymous_kib - charges.sum(charge => charge.charged_anonymous_kib())
   if lacking > 0 { charges[largest].kib += lacking }
 }
 
-// The largest maker comes first, so that it stays the likeliest victim.
-fn cover_what_was_made(edit charges: List<Charge>) {
-  var lacking = charges.sum(charge => charge.made_kib() - charge.anonymous_share())
+// The one that allocated the most comes first, so that it stays the likeliest victim.
+fn cover_self_allocated(edit charges: List<Charge>) {
+  var lacking =
+    charges.sum(charge => charge.min_self_allocated_kib() - charge.charged_anonymous_kib())
   positions = List.filled_by(charges.size, at => at)
-  for at in positions.sorted_by(at => -charges[at].made_kib()) {
-    extra = min(charges[at].made_kib() - charges[at].anonymous_share(), lacking)
+  for at in positions.sorted_by(at => -charges[at].min_self_allocated_kib()) {
+    extra = min(charges[at].min_self_allocated_kib() - charges[at].charged_anonymous_kib(), lacking)
     if extra > 0 {
       charges[at].kib += extra
       lacking -= extra

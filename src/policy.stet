@@ -15,7 +15,7 @@ pub data Verdict { victim: Member, reason: Reason }
 
 // The amount that the victim was judged by.
 pub fn Verdict.kib(self) -> Kib {
-  if @reason is :over_own_limit { @victim.own_kib() } else { @victim.kib }
+  if @reason is :over_own_limit { @victim.kib_toward_own_limit() } else { @victim.kib }
 }
 
 // Returns the next process to stop. `unstoppable` has those that this program has tried and failed
@@ -52,7 +52,7 @@ pub fn choose_victim(sample: Sample, limits: Limits, unstoppable: [ProcessId]) -
 }
 
 fn has_passed_own_limit(member: Member, limits: Limits) -> Bool {
-  member.role is :main and member.own_kib() > limits.main
+  member.role is :main and member.kib_toward_own_limit() > limits.main
 }
 
 // Of two helpers with the same rank and size, the younger goes first, as it has less work to lose.

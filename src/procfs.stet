@@ -82,12 +82,14 @@ pub fn arguments(pid: Int) -> List<Text> {
   line.utf8_lossy().trim_suffix("\0").split('\0').map(argument => copy argument)
 }
 
-// Measures of the pages that a process uses in RAM. The first two also have its share of those in
-// swap, and the last has all of them.
+// The memory that a process uses, in RAM and in swap.
 pub data Usage {
-  proportional_kib: Kib,      // its share of every page
-  anonymous_kib: Kib,         // the whole of each anonymous page
-  shared_anonymous_kib: Kib,  // the most of those that another process can have too
+  // Its share of every page, in either place.
+  proportional_kib: Kib,
+  // The whole of each anonymous page that it has in RAM, and its share of those in swap.
+  anonymous_kib: Kib,
+  // The most anonymous memory that another process can have too. All that it has in swap counts.
+  max_shared_anonymous_kib: Kib,
 }
 
 // Returns none if the process has let go of its memory. Fails with :denied if this user may not
@@ -212,7 +214,9 @@ fn parse_rollup(rollup: Str) -> Usage? {
   Usage {
     proportional_kib: try Kib.of((try rollup_field(rollup, "Pss:")) + swapped),
     anonymous_kib: try Kib.of(anonymous + swapped),
-    shared_anonymous_kib: try Kib.of(min(shared, anonymous) + (try rollup_field(rollup, "Swap:"))),
+    max_shared_anonymous_kib: try Kib.of(
+      min(shared, anonymous) + (try rollup_field(rollup, "Swap:"))
+    ),
   }
 }
 

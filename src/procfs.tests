@@ -25,7 +25,7 @@ test "only running processes are listed" {
 test "each measure of a process's memory has its swap" {
   write_proc_file(10, "smaps_rollup", rollup(775, swap_pss: 25, anonymous: 2000, shared_kib: 1500))
   expect usage(10)
-    == Usage { proportional_kib: 800, anonymous_kib: 2025, shared_anonymous_kib: 1550 }
+    == Usage { proportional_kib: 800, anonymous_kib: 2025, max_shared_anonymous_kib: 1550 }
   expect usage(11) is none
 }
 

@@ -24,9 +24,9 @@ pub data Member {
   could_be_orphaned: Bool = false,
 }
 
-// What counts toward a process's own limit. Stopping the helpers that it has forked would free none
-// of its anonymous memory, so that isn't divided with them.
-pub fn Member.own_kib(self) -> Kib { max(@kib, @anonymous_kib) }
+// The amount that --main-limit is compared with. Stopping the helpers that a process has forked
+// would free none of its anonymous memory, so that isn't divided with them.
+pub fn Member.kib_toward_own_limit(self) -> Kib { max(@kib, @anonymous_kib) }
 
 pub data Sample { members: List<Member> = [] }
 

@@ -116,7 +116,7 @@ test "a process that can't be inspected is charged for all of its resident pages
   var sampler = sampler_of_make()
   Fs.denied = ["/proc/11/smaps_rollup"]
   expect sampler.sample().members is [Member { kib: 1516, is_estimate: true, .. }]
-  expect sampler.sample().members[0].own_kib() == 1516
+  expect sampler.sample().members[0].kib_toward_own_limit() == 1516
 }
 
 test "a vforked child is charged nothing, and a forked one its share" {
