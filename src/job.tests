@@ -1,6 +1,7 @@
 import exec { FakeExec, FakeStreams, Script, Scripts }
 import sim
 import system { FakeDisk }
+import tasks
 import unix { FakeProcess }
 
 // As in the real one, a signal is lost if the next comes before it's read.

@@ -15,6 +15,7 @@ import ./live_tree { LiveTree }
 import ./notices { Notices }
 import ./options { Options }
 import ./orphans
+import ./relay
 import ./report
 import ./sampler { Sampler }
 import ./tree { Tree }
@@ -30,7 +31,7 @@ claim never uses Tree.warn except [watch.run]
 claim never uses Tree.suspend except [watch.run]
 claim never uses Tree.resume except [watch.run]
 claim never uses Tree.kill_orphans except [watch.run]
-claim never uses Exec.signal except [Job.forward, Witness.end]
+claim never uses Exec.signal except [relay.forward, Witness.end]
 claim never uses Exec.signal_adopted except [Tree.kill_orphans]
 
 // Only the watch asks for the --on-warn script.
@@ -173,6 +174,8 @@ fn run(options: Options) -> u8 {
   claim before start_job(_) { Exec.adopt_orphans returned :done }
 
   on_warn = options.launcher().map(launcher => Hook.start(launcher))
+
+  // The anchor ends as soon as it's dropped, so it has to be held until the run is over.
   anchor = if options.pause_at is none { none } else { Anchor.start() }
   if Exec.adopt_orphans() is :failed(cause) { fail cannot_watch("{cause}") }
   needs_copy = could_adopt_strangers() catch e { fail cannot_watch("{e}") }
@@ -182,7 +185,9 @@ fn run(options: Options) -> u8 {
     _ = take anchor
     end_as(sockets.receive_signals(caught_signals(options), run_in_copy))
   } else {
-    run_and_report(options, on_warn)
+    exit_code = run_and_report(options, on_warn)
+    _ = take anchor
+    exit_code
   }
 }
 
