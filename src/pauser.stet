@@ -1,4 +1,5 @@
 // Keeps just the helpers that are in line paused.
+import ./anchor
 import ./history { Pause }
 import ./line { Line, Pausing }
 import ./report
@@ -64,22 +65,19 @@ pub fn Pauser.end(edit self) {
 }
 
 fn Pauser.pause(edit self, helper: Member) {
-  claim if helper.could_be_orphaned { Tree.suspend never called }
+  claim if helper.could_be_hung_up { Tree.suspend never called }
 
-  answer: Tree.suspend = if helper.could_be_orphaned {
-    :refused("it's in a job of another session, where a pause could get it hung up")
-  } else {
-    Tree.suspend(helper.id)
-  }
-
-  match answer {
+  if helper.could_be_hung_up { return @leave_running(helper, anchor.hangup_risk) }
+  match Tree.suspend(helper.id) {
     :sent => if not @paused_since.has(helper.id) { @add_pause(helper) }
     :gone => {}
-    :refused(why) => {
-      Tree.announce("can't pause {report.describe(helper)}: {why}")
-      @line.excuse_unpausable(helper.id)
-    }
+    :refused(why) => @leave_running(helper, why)
   }
+}
+
+fn Pauser.leave_running(edit self, helper: Member, why: Str) {
+  Tree.announce("can't pause {report.describe(helper)}: {why}")
+  @line.excuse_unpausable(helper.id)
 }
 
 fn Pauser.add_pause(edit self, helper: Member) {

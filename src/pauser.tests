@@ -93,9 +93,9 @@ test "a helper that can't be paused is announced once, and isn't in the record" 
   expect pauser.summary() == [(5, 1, 0s)]
 }
 
-test "a helper whose group could be orphaned runs on, and is announced once" {
+test "a helper that a pause could get hung up runs on, and is announced once" {
   var pauser = eager(), sample = Tree.sample()
-  sample.members[1].could_be_orphaned = true
+  sample.members[1].could_be_hung_up = true
   for _ in 0..3 { pauser.observe(sample) }
   expect Tree.suspended() == [5]
   expect Tree.announcements.count(line => line.starts_with("can't pause p4 (pid 4)")) == 1

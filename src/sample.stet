@@ -20,8 +20,8 @@ pub data Member {
   is_estimate: Bool = false,
   parent: Int = 0,             // a pid
   is_suspended: Bool = false,  // by a signal such as SIGSTOP, or by a debugger
-  // Nothing of this program's holds its process group. src/anchor.stet says why that matters.
-  could_be_orphaned: Bool = false,
+  // Pausing it could get it sent SIGHUP. src/anchor.stet has the rule.
+  could_be_hung_up: Bool = false,
 }
 
 // The amount that --main-limit is compared with. Stopping the helpers that a process has forked

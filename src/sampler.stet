@@ -1,6 +1,7 @@
 // Takes a sample of the tree: who is in it, and in what role. src/charge.stet says what each
 // process is charged.
 import io
+import ./anchor
 import ./charge { Charger }
 import ./lineage { Lineage }
 import ./procfs
@@ -91,8 +92,7 @@ pub fn Sampler.measure(edit self, main_pid: Int?, witness_pid: Int?) -> Sample {
       is_estimate: charge.is_estimate,
       parent: process.parent,
       is_suspended: procfs.is_suspended(process),
-      // A session's first group is orphaned from the start, and so never becomes so.
-      could_be_orphaned: process.session != @own_session and process.group != process.session,
+      could_be_hung_up: anchor.could_be_hung_up(process, @own_session),
     })
   }
 
