@@ -132,7 +132,7 @@ pub FakeTree is Tree {
     :sent
   }
 
-  fn check_on(self, _id: ProcessId) -> Tree.check_on { :not_dying }
+  fn check_if_dying(self, _id: ProcessId) -> Tree.check_if_dying { :not_dying }
 
   fn has_orphans(self) -> Bool { @living().any(actor => actor.role is not :main) }
 

@@ -99,7 +99,7 @@ pub LiveTree is Tree {
     }
   }
 
-  fn check_on(self, id: ProcessId) -> Tree.check_on {
+  fn check_if_dying(self, id: ProcessId) -> Tree.check_if_dying {
     found = procfs.stat(id.pid) catch _ { return :not_dying }
     if found is some(process) and process.id == id and process.is_dying {
       :dying

@@ -1,4 +1,5 @@
-// Keeps just the helpers that are in line paused.
+// Keeps just the helpers that are in line paused. One that dies there gets a *death notice*, which
+// is the message that it "died while paused".
 import ./anchor
 import ./history { Pause }
 import ./line { Line, Pausing }
@@ -12,7 +13,8 @@ pub type Pauser {
   // Has those that are still owed a SIGCONT.
   pub readonly paused_since: Map<ProcessId, MonotonicTime> = Map(),
   unresumable: Set<ProcessId> = Set(),
-  explained: Set<ProcessId> = Set(),  // Their deaths are this program's doing, or were announced.
+  // These have had theirs, or this program is stopping them.
+  needs_no_death_notice: Set<ProcessId> = Set(),
   pauses: Map<ProcessId, Pause> = Map(),
 }
 
@@ -44,12 +46,13 @@ pub fn Pauser.observe(edit self, sample: Sample) {
 // A victim has to run to clean up.
 pub fn Pauser.release_victim(edit self, id: ProcessId) {
   @line.excuse_victim(id)
-  @explained.add(id)
+  @needs_no_death_notice.add(id)
   @resume_those_out_of_line()
 }
 
-// Any helper that still couldn't be resumed is about to be stopped as a leftover.
-pub fn Pauser.expect_deaths(edit self) { @explained.extend(@paused_since.keys()) }
+// Call this before the leftovers are stopped. A helper that still couldn't be resumed is one of
+// them, so its death will be this program's doing.
+pub fn Pauser.waive_death_notices(edit self) { @needs_no_death_notice.extend(@paused_since.keys()) }
 
 pub fn Pauser.resume_all(edit self) {
   claim every id, _ in old @paused_since { Tree.resume(id) called }
@@ -113,17 +116,22 @@ fn Pauser.resume(edit self, id: ProcessId) {
   now = Clock.monotonic()
   edit pause = @pauses[id]
   pause.duration += now - replace(edit @paused_since[id], now)
-  was_dying = Tree.check_on(id) is :dying
-  answer = Tree.resume(id)
-  if (was_dying or answer is :gone) and @explained.add(id) {
-    Tree.announce("{report.describe(pause.helper)} died while paused")
-  }
 
+  // A death shows only now. SIGCONT still reaches a helper that's dying, so that's checked first.
+  was_dying = Tree.check_if_dying(id) is :dying
+  answer = Tree.resume(id)
+  if was_dying or answer is :gone { @give_death_notice(id) }
   match answer {
     :sent | :gone => @paused_since.swap_remove(id)
     :refused(why) => if @unresumable.add(id) {
-      Tree.announce("can't resume {report.describe(pause.helper)}: {why}")
+      Tree.announce("can't resume {report.describe(@pauses[id].helper)}: {why}")
     }
+  }
+}
+
+fn Pauser.give_death_notice(edit self, id: ProcessId) {
+  if @needs_no_death_notice.add(id) {
+    Tree.announce("{report.describe(@pauses[id].helper)} died while paused")
   }
 }
 
@@ -138,6 +146,7 @@ pub spec fn keeps_count(pauser: Pauser, earlier: Pauser) -> Bool {
     and (pauser.pausing is none or earlier.pausing is not none)
 }
 
+// It was already paused `earlier`, or has been since.
 pub spec fn was_paused(id: ProcessId, earlier: Pauser) -> Bool {
   earlier.paused_since.has(id) or Tree.suspend(id) returned :sent
 }

@@ -112,7 +112,7 @@ test "a helper that ends just before its pause wasn't paused" {
 test "a helper that's dying as it's resumed is announced, and only once" {
   var pauser = eager()
   _ = pauser.tick()
-  Tree.check_on.answer_next(:dying)
+  Tree.check_if_dying.answer_next(:dying)
   pauser.resume_all()
   expect pauser.tick() == [4, 5]
   Tree.actors[1].lifetime = 0s

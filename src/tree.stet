@@ -22,8 +22,9 @@ pub port Tree {
   suspend(id: ProcessId) -> sent | gone | refused(Text)
   resume(id: ProcessId) -> sent | gone | refused(Text)
 
-  // A large process takes a while to die, and signals still reach it meanwhile.
-  check_on(id: ProcessId) within forever -> dying | not_dying
+  // This is for telling that a helper died while paused. `resume` can't, since a large process
+  // takes a while to die, and signals still reach it meanwhile.
+  check_if_dying(id: ProcessId) within forever -> dying | not_dying
 
   // Once the main process has ended, any helper that's left is an orphan or descends from one.
   // These two ask the system for the orphans, and so can't miss one as a sample can.

@@ -8,7 +8,7 @@ fn Watch.stop_leftovers(edit self) {
   @pauser.end()
   @let_leftovers_finish()
   sample = @find_leftovers()
-  @pauser.expect_deaths()
+  @pauser.waive_death_notices()
   asked = @send_to_each(@leftovers_in(sample), :terminate)
   @record_leftovers(asked, sample)
   @kill_after_grace(asked, sample.total_kib())
