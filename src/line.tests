@@ -96,7 +96,8 @@ test "a turn frees the paused child of a helper that forked just as it was pause
   expect line.after(2s, rest) == []
 }
 
-// The ticket's rules, one process at a time. A parent's pid is always below its child's.
+// A slow model of the rules under Pausing in NOTES.md, which goes one process at a time. A parent's
+// pid is always below its child's.
 data Modeled {
   member: Member,
   paused_at: Int? = none,  // in seconds
@@ -214,7 +215,7 @@ fn Model.apply(edit self, pid: Int, change: Change, edit line: Line) {
   }
 }
 
-test "the line matches a plain model of the ticket" (rounds: List<Round>) {
+test "the line matches a plain model of the rules for pausing" (rounds: List<Round>) {
   var line = Line(), model = Model {}
   for round in rounds.first_items(20) {
     for mib in round.births {

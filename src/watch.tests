@@ -266,15 +266,28 @@ test "the wait ends at a signal, when the main process is stopped, or when kept 
   expect Tree.signals.last() == (3, :terminate) and Tree.elapsed < 10s
 }
 
+// The generated trees below all have this shape. It numbers the helpers, so that helper n has the
+// pid n + 3.
+fn tree_of<T>(
+  main_kib: Kib,
+  main_lifetime: Duration,
+  helpers: [T],
+  actor: fn(T, Int) -> Actor,
+) -> FakeTree {
+  var actors: List<Actor> = [Actor { ..main_using([main_kib]), lifetime: main_lifetime }]
+  for at, helper in helpers { actors.push(actor(helper, at + 3)) }
+  FakeTree { actors }
+}
+
 type Small = Int where 0 <= it <= 60
 type Rank = Int where 0 <= it <= 2
-data Helper { kib: Small, rank: Rank?, temper: Temper }
-type Helpers = List<Helper> where it.size <= 8
+data SteadyHelper { kib: Small, rank: Rank?, temper: Temper }
+type SteadyHelpers = List<SteadyHelper> where it.size <= 8
 
-fn Helper.is_mortal(self) -> Bool { @temper is not (:stuck | :privileged) }
+fn SteadyHelper.is_mortal(self) -> Bool { @temper is not (:stuck | :privileged) }
 
-// The specification for a tree whose sizes don't change. Helper n has the pid n + 3.
-fn model_victims(main_kib: Int, helpers: [Helper]) -> List<Int> {
+// The specification for a tree whose sizes don't change.
+fn model_victims(main_kib: Int, helpers: [SteadyHelper]) -> List<Int> {
   var total = main_kib + helpers.sum(helper => helper.kib), victims = List<Int>()
   for rank in 0..=2 {
     for kib in reverse 0..61 {
@@ -291,24 +304,19 @@ fn model_victims(main_kib: Int, helpers: [Helper]) -> List<Int> {
   victims
 }
 
-fn steady_tree(main_kib: Kib, helpers: [Helper]) -> FakeTree {
-  var actors: List<Actor> = [Actor { ..main_using([main_kib]), lifetime: 2m }]
-  for at, helper in helpers {
-    actors.push(Actor {
-      pid: at + 3,
-      role: if helper.rank is some(rank) { :expendable(rank) } else { :kept },
-      sizes: [helper.kib],
-      temper: helper.temper,
-    })
-  }
-
-  FakeTree { actors }
+fn tree_of_steady_helpers(main_kib: Kib, helpers: [SteadyHelper]) -> FakeTree {
+  tree_of(main_kib, main_lifetime: 2m, helpers, (helper, pid) => Actor {
+    pid,
+    role: if helper.rank is some(rank) { :expendable(rank) } else { :kept },
+    sizes: [helper.kib],
+    temper: helper.temper,
+  })
 }
 
 test "in a tree that doesn't grow, SIGKILL comes a whole grace period after SIGTERM" (
   main_kib: Small,
-  helpers: Helpers,
-) with Tree = steady_tree(main_kib * 2, helpers) {
+  helpers: SteadyHelpers,
+) with Tree = tree_of_steady_helpers(main_kib * 2, helpers) {
   sim.set_max_delay(0ms)
   Tree.actors.push(Actor { pid: 99, sizes: [each(0, 200)], temper: :privileged })
   _ = run(usual)
@@ -322,8 +330,8 @@ test "in a tree that doesn't grow, SIGKILL comes a whole grace period after SIGT
 
 test "a whole run matches a simple model, and leaves behind only the unstoppable" (
   main_kib: Small,
-  helpers: Helpers,
-) with Tree = steady_tree(main_kib * 2, helpers) {
+  helpers: SteadyHelpers,
+) with Tree = tree_of_steady_helpers(main_kib * 2, helpers) {
   victims = model_victims(main_kib * 2, helpers)
   var expected = victims.map(pid => (pid, false))
   for at, helper in helpers {
@@ -371,25 +379,22 @@ data Leftover { lifetime: Seconds, temper: Temper, is_elusive: Bool }
 type Leftovers = List<Leftover> where it.size <= 4
 
 // The main process ends after 1 s, and the tree stays under its ceiling.
-fn tree_with(leftovers: Leftovers, samples_fail_from: Seconds?) -> FakeTree {
-  var actors: List<Actor> = [Actor { ..main_using([10]), lifetime: 1s }]
-  for at, leftover in leftovers {
-    actors.push(Actor {
-      pid: at + 3,
-      sizes: [10],
-      lifetime: 1s * leftover.lifetime,
-      temper: leftover.temper,
-      is_elusive: leftover.is_elusive,
-    })
-  }
+fn tree_of_leftovers(leftovers: Leftovers, samples_fail_from: Seconds?) -> FakeTree {
+  tree = tree_of(main_kib: 10, main_lifetime: 1s, leftovers, (leftover, pid) => Actor {
+    pid,
+    sizes: [10],
+    lifetime: 1s * leftover.lifetime,
+    temper: leftover.temper,
+    is_elusive: leftover.is_elusive,
+  })
 
-  FakeTree { actors, samples_fail_from: samples_fail_from.map(second => 1s * second) else forever }
+  FakeTree { ..tree, samples_fail_from: samples_fail_from.map(second => 1s * second) else forever }
 }
 
 test "whatever samples miss, a helper outlives the run only if it can't be stopped, and not in silence" (
   leftovers: Leftovers,
   samples_fail_from: Seconds?,
-) with Tree = tree_with(leftovers, samples_fail_from) {
+) with Tree = tree_of_leftovers(leftovers, samples_fail_from) {
   _ = run(usual)
   expect Tree.living().all(actor => actor.temper is :stuck | :privileged)
   expect Tree.living().is_empty() or Tree.announcements.any(line => line.starts_with("can't stop"))
@@ -398,7 +403,7 @@ test "whatever samples miss, a helper outlives the run only if it can't be stopp
 test "whatever samples miss, --wait lasts just as long as the helpers do" (
   leftovers: Leftovers,
   samples_fail_from: Seconds?,
-) with Tree = tree_with(leftovers, samples_fail_from) {
+) with Tree = tree_of_leftovers(leftovers, samples_fail_from) {
   sim.set_max_delay(0ms)
   Tree.asked_to_end_at = 1m
   _ = run(waiting)
@@ -409,7 +414,7 @@ test "whatever samples miss, --wait lasts just as long as the helpers do" (
 test "leftovers that hand on their work have one whole grace period between them" (
   leftovers: Leftovers,
   samples_fail_from: Seconds?,
-) with Tree = tree_with(leftovers, samples_fail_from) {
+) with Tree = tree_of_leftovers(leftovers, samples_fail_from) {
   sim.set_max_delay(0ms)
 
   // Each is started just before the last of those before it ends.
@@ -431,7 +436,7 @@ test "each process that a sample showed and a signal reached is reported once, a
   leftovers: Leftovers,
   details: [(Seconds, Small); 4],
   samples_fail_from: Seconds?,
-) with Tree = tree_with(leftovers, samples_fail_from) {
+) with Tree = tree_of_leftovers(leftovers, samples_fail_from) {
   for at, edit helper in Tree.actors[1..] {
     (birth, kib) = details[at]
     helper.birth = 500ms * birth
@@ -546,48 +551,45 @@ test "helpers that are waited for go on taking turns" {
   expect Tree.resumptions == [(4, 5s), (5, 10s)] and Tree.signals.is_empty()
 }
 
-test "pausing changes no stop in a tree that doesn't grow" (main_kib: Small, helpers: Helpers)
-    with Tree = steady_tree(main_kib * 2, helpers) {
+test "pausing changes no stop in a tree that doesn't grow" (main_kib: Small, helpers: SteadyHelpers)
+    with Tree = tree_of_steady_helpers(main_kib * 2, helpers) {
   for edit actor in Tree.actors { actor.sizes[0] *= mib }
   history = run(Config { ..taking_turns, limits: Limits { hard: 100 * mib, main: 1 << 40 } })
   victims = stops_of(history).filter(((_, reason, _)) => reason is not :outlived_main)
   expect victims.map(((pid, _, _)) => pid) == model_victims(main_kib * 2, helpers)
 }
 
-data Job { sizes: [Small; 3], birth: Seconds, work: Seconds, is_kept: Bool, temper: Temper }
-type Jobs = List<Job> where it.size <= 6
+// A helper that changes size as it works, and may be large enough to pause. Its sizes are in MiB.
+data Worker { sizes: [Small; 3], birth: Seconds, work: Seconds, is_kept: Bool, temper: Temper }
+type Workers = List<Worker> where it.size <= 6
 
-fn tree_of(jobs: Jobs, main_lifetime: Duration) -> FakeTree {
-  var actors: List<Actor> = [Actor { ..main_using([20 * mib]), lifetime: main_lifetime }]
-  for at, job in jobs {
-    actors.push(Actor {
-      ..helper_using(at + 3, job.sizes.map(size => size)),
-      role: if job.is_kept { :kept } else { :expendable(0) },
-      birth: 500ms * job.birth,
-      lifetime: 500ms * job.birth + 1s * job.work,
-      temper: job.temper,
-    })
-  }
-
-  FakeTree { actors }
+fn tree_of_workers(workers: Workers, main_lifetime: Duration) -> FakeTree {
+  tree_of(main_kib: 20 * mib, main_lifetime, workers, (worker, pid) => Actor {
+    ..helper_using(pid, worker.sizes.map(size => size)),
+    role: if worker.is_kept { :kept } else { :expendable(0) },
+    birth: 500ms * worker.birth,
+    lifetime: 500ms * worker.birth + 1s * worker.work,
+    temper: worker.temper,
+  })
 }
 
 test "however a run goes, only expendable helpers are paused, and none is left so" (
-  jobs: Jobs,
+  workers: Workers,
   main_seconds: Seconds,
   samples_fail_from: Seconds?,
   waits_for_helpers: Bool,
-) with Tree = tree_of(jobs, 1s * main_seconds) {
+) with Tree = tree_of_workers(workers, 1s * main_seconds) {
   Tree.samples_fail_from = samples_fail_from.map(second => 1s * second) else forever
   _ = run(Config { ..taking_turns, waits_for_helpers })
   expect Tree.suspended().is_empty()
-  expect Tree.suspensions.all(((pid, _)) => pid != 2 and not jobs[pid - 3].is_kept)
+  expect Tree.suspensions.all(((pid, _)) => pid != 2 and not workers[pid - 3].is_kept)
   expect Tree.resumptions.map(((pid, _)) => pid).sorted()
     == Tree.suspensions.map(((pid, _)) => pid).sorted()
 }
 
-test "every job gets to finish, even behind a helper that never gives up its turn" (jobs: Jobs)
-    with Tree = tree_of(jobs, 1m) {
+test "every worker gets to finish, even behind a helper that never gives up its turn" (
+  workers: Workers,
+) with Tree = tree_of_workers(workers, 1m) {
   Tree.actors.push(helper_using(99, [99]))
   history = run(Config {
     ..taking_turns,
@@ -600,11 +602,11 @@ test "every job gets to finish, even behind a helper that never gives up its tur
 }
 
 test "just the helpers that something else kills while they're paused are said to have died, once" (
-  jobs: Jobs,
+  workers: Workers,
   killings: [Seconds?; 6],
   main_seconds: Seconds,
   waits_for_helpers: Bool,
-) with Tree = tree_of(jobs, 1s * main_seconds) {
+) with Tree = tree_of_workers(workers, 1s * main_seconds) {
   for at, edit helper in Tree.actors[1..] {
     if killings[at] is some(second) { helper.killed_at = 500ms * second }
   }
