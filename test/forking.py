@@ -1,8 +1,6 @@
 #!/usr/bin/env python3
 """Real processes that keep forking short-lived workers are charged for what they hold."""
-import subprocess
-
-from harness import PROGRAM, finish, peak_of, python, run, run_tests
+from harness import peak_of, python, run, run_tests
 
 
 def grower(mib, worker_seconds):
@@ -40,9 +38,8 @@ def test_a_helper_that_grows_while_it_forks_is_stopped():
 
 
 def test_a_steady_process_that_forks_is_warned_once():
-    options = "--hard 2G --soft 900M --interval 20ms --on-warn".split()
-    command = [PROGRAM, *options, "echo warned >> log", "python3", "-c", STEADY]
-    output, _ = finish(subprocess.Popen(command, stdout=subprocess.PIPE, text=True), 0)
+    options = "--hard 2G --soft 900M --interval 20ms --on-warn 'echo warned >> log'"
+    output, _ = run(options, "python3", "-c", STEADY)
     assert output == "1\n", output
 
 

@@ -1,8 +1,11 @@
 """What the test scripts share. They run the built program, $PROGRAM, in an empty folder."""
+import json
 import os
 import pty
 import re
 import select
+import shlex
+import signal
 import subprocess
 import sys
 import time
@@ -11,9 +14,14 @@ PROGRAM = os.environ["PROGRAM"]
 PATIENCE = 60  # seconds
 
 
+def treecap(options, *command):
+    """The program's command line. The options are split as a shell would, so they may be quoted."""
+    return [PROGRAM, *shlex.split(options), *command]
+
+
 def start(options, *command, **popen):
     popen = {"stdout": subprocess.PIPE, "stderr": subprocess.PIPE, "text": True, **popen}
-    return subprocess.Popen([PROGRAM, *options.split(), *command], **popen)
+    return subprocess.Popen(treecap(options, *command), **popen)
 
 
 def finish(process, code, input=None):
@@ -26,8 +34,8 @@ def finish(process, code, input=None):
     return output, errors
 
 
-def run(options, *command, code=0):
-    return finish(start(options, *command), code)
+def run(options, *command, code=0, **popen):
+    return finish(start(options, *command, **popen), code)
 
 
 def python(script):
@@ -44,6 +52,12 @@ def peak_of(errors):
     *shares, (_, total) = [(row[-1], int(row[0].replace(",", ""))) for row in rows]
     assert sum(kib for _, kib in shares) == total, errors
     return total / 1024, [(name, kib / 1024) for name, kib in shares]
+
+
+def saved_report():
+    """What a run with `--report r.json` saved."""
+    with open("r.json") as report:
+        return json.load(report)
 
 
 def state_of(pid):
@@ -92,25 +106,40 @@ class Shell:
         os.close(self.terminal)
 
 
-def leave_the_program_a_child():
-    """From now on, starts the program in a process that already has a child."""
-    global PROGRAM
-    with open("launcher", "w") as launcher:
-        launcher.write(f"""#!{sys.executable}
-import os, sys
-if os.fork() == 0: os._exit(0)
-os.execv({PROGRAM!r}, sys.argv)
-""")
-    os.chmod("launcher", 0o755)
-    PROGRAM = os.path.abspath("launcher")
+def tests_in(names):
+    return [test for name, test in names.items() if name.startswith("test_")]
+
+
+def run_each(tests):
+    # Whatever runs this script may have left these ignored, which treecap and its command would
+    # inherit.
+    for inherited in [signal.SIGINT, signal.SIGQUIT, signal.SIGHUP]:
+        signal.signal(inherited, signal.SIG_DFL)
+    for test in tests:
+        print(test.__name__, flush=True)
+        os.mkdir(test.__name__)
+        os.chdir(test.__name__)
+        test()
+        os.chdir("..")
 
 
 def run_tests(names):
     """Runs each function whose name begins with test_, in a folder of its own."""
-    for name, test in list(names.items()):
-        if name.startswith("test_"):
-            print(name, flush=True)
-            os.mkdir(name)
-            os.chdir(name)
-            test()
-            os.chdir("..")
+    run_each(tests_in(names))
+
+
+def run_again_in_a_copy(tests):
+    """Runs these with treecap left a child, so that it hands each run to a copy of itself. That
+    lasts to the end of the script."""
+    global PROGRAM
+    os.mkdir("in_a_copy")
+    os.chdir("in_a_copy")
+    with open("with_a_child", "w") as starter:
+        starter.write(f"""#!{sys.executable}
+import os, sys
+if os.fork() == 0: os._exit(0)
+os.execv({PROGRAM!r}, sys.argv)
+""")
+    os.chmod("with_a_child", 0o755)
+    PROGRAM = os.path.abspath("with_a_child")
+    run_each(tests)

@@ -1,17 +1,16 @@
 #!/usr/bin/env python3
 """What becomes of real helpers that outlive the main process."""
-import json
 import os
 import re
 
-from harness import PATIENCE, finish, is_running, peak_of, python, run, run_tests, start
+from harness import PATIENCE, finish, is_running, peak_of, python, run, run_tests, saved_report, start
 
 OPTIONS = "--hard 200M --interval 10ms"
 
 
 def stops_in_both_reports(errors):
     """Checks that the two reports list the same leftovers, and returns their (name, pid)s."""
-    stops = json.load(open("r.json"))["stops"]
+    stops = saved_report()["stops"]
     assert all(stop["reason"] == "outlived_main" for stop in stops), stops
     listed = [(stop["process"]["name"], str(stop["process"]["pid"])) for stop in stops]
     line = r"^stopped (\S+) \(pid (\d+)\) at .*: it has outlived the main process$"

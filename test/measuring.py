@@ -2,7 +2,7 @@
 """What real processes are charged. Each bound allows 20 MiB for Python itself."""
 import subprocess
 
-from harness import PROGRAM, finish, peak_of, python, run, run_tests
+from harness import finish, peak_of, python, run, run_tests, treecap
 
 OPTIONS = "--hard 4G --interval 10ms"
 
@@ -116,8 +116,7 @@ ctypes.CDLL(None).pthread_exit(0)
 
 
 def test_an_inherited_child_is_not_in_the_tree():
-    script = f'sleep 1 & exec "$0" {OPTIONS} "$@"'
-    command = ["sh", "-c", script, PROGRAM, *python("time.sleep(0.5)")]
+    command = ["sh", "-c", 'sleep 1 & exec "$@"', "sh", *treecap(OPTIONS, *python("time.sleep(0.5)"))]
     _, errors = finish(subprocess.Popen(command, stderr=subprocess.PIPE, text=True), 0)
     assert len(peak_of(errors)[1]) == 1 and "sleep" not in errors, errors
 

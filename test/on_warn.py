@@ -1,14 +1,15 @@
 #!/usr/bin/env python3
 """--on-warn starts a real shell at each warning."""
-import json
 import os
 import resource
 import shlex
 import signal
 import subprocess
 
-import harness
-from harness import PATIENCE, finish, is_running, python, run_tests, state_of, wait_until
+from harness import (
+    PATIENCE, finish, is_running, python, run, run_again_in_a_copy, run_tests, saved_report, start,
+    state_of, wait_until,
+)
 
 OPTIONS = "--hard 1G --soft 50M --interval 20ms"
 
@@ -25,14 +26,12 @@ def warn_again():
 """
 
 
-def start(script, boss, options=OPTIONS, **popen):
-    popen = {"stdout": subprocess.PIPE, "stderr": subprocess.PIPE, "text": True, **popen}
-    command = [harness.PROGRAM, *options.split(), "--on-warn", script, *python(PRELUDE + boss)]
-    return subprocess.Popen(command, **popen)
+def on_warn(script, options=OPTIONS):
+    return f"{options} --on-warn {shlex.quote(script)}"
 
 
-def run(script, boss, options=OPTIONS, code=0, **popen):
-    return finish(start(script, boss, options, **popen), code)
+def as_main(boss):
+    return python(PRELUDE + boss)
 
 
 def test_the_script_alone_gets_the_total_and_the_ceiling():
@@ -41,14 +40,16 @@ hold(80)
 [(total, hard)] = map(str.split, logged(1))
 print(51200 < int(total) < 122880, hard, "TREECAP_HARD_KIB" in os.environ)
 """
-    output, errors = run('echo "$TREECAP_TOTAL_KIB $TREECAP_HARD_KIB" >> log', boss)
+    script = 'echo "$TREECAP_TOTAL_KIB $TREECAP_HARD_KIB" >> log'
+    output, errors = run(on_warn(script), *as_main(boss))
     assert output == "True 1048576 False\n" and "soft" in errors, (output, errors)
 
 
 def test_it_gets_the_commands_variables_and_need_not_be_text():
     env = {**os.environ, "total": "a b", "STET_SECRET": "x", "TREECAP_HARD_KIB": "outer"}
     script = b'echo "$total,$STET_SECRET,$TREECAP_HARD_KIB,$0,$#,$(printf \xe9 | od -An -tx1)" > log'
-    output, _ = run(script, "hold(80); print(logged(1), os.environ['TREECAP_HARD_KIB'])", env=env)
+    boss = "hold(80); print(logged(1), os.environ['TREECAP_HARD_KIB'])"
+    output, _ = run(on_warn(os.fsdecode(script)), *as_main(boss), env=env)
     assert output == "['a b,,1048576,/bin/sh,0, e9'] outer\n", output
 
 
@@ -58,17 +59,19 @@ hold(80); logged(1)
 hold(40); print(len(logged(1)))
 warn_again(); print(len(logged(2)))
 """
-    assert run("echo warned >> log", boss)[0] == "1\n2\n"
+    assert run(on_warn("echo warned >> log"), *as_main(boss))[0] == "1\n2\n"
 
 
 def test_it_does_not_run_without_one():
-    output, _ = run("echo warned >> log", "hold(80); print(logged(0))", "--hard 1G --interval 20ms")
+    options = on_warn("echo warned >> log", "--hard 1G --interval 20ms")
+    output, _ = run(options, *as_main("hold(80); print(logged(0))"))
     assert output == "[]\n" and not os.path.exists("log"), output
 
 
 def test_it_leaves_the_commands_input_and_output_alone():
     script = r"cat >> log; printf 'from%s\n' script; printf 'to%s\n' errors >&2; echo ended >> log"
-    process = start(script, "hold(80); print(logged(1), input())", stdin=subprocess.PIPE)
+    boss = "hold(80); print(logged(1), input())"
+    process = start(on_warn(script), *as_main(boss), stdin=subprocess.PIPE)
     output, errors = finish(process, 0, input="for the command\n")
     assert output == "['ended'] for the command\n", output
     assert "1 process\nfromscript\ntoerrors\n" in errors, errors
@@ -76,7 +79,8 @@ def test_it_leaves_the_commands_input_and_output_alone():
 
 def test_it_runs_though_no_signal_was_sent_and_its_failure_is_ignored():
     boss = "hold(80); print(logged(1)); sys.exit(7)"
-    output, errors = run("echo warned >> log; exit 3", boss, OPTIONS + " --warn-signal usr1", code=7)
+    options = on_warn("echo warned >> log; exit 3", OPTIONS + " --warn-signal usr1")
+    output, errors = run(options, *as_main(boss), code=7)
     assert output == "['warned']\n" and "to 0 of 1" in errors, (output, errors)
 
 
@@ -93,7 +97,8 @@ print(os.waitstatus_to_exitcode(os.waitpid(pid, 0)[1]), lines())
 open("go", "w").close()
 print(logged(2))
 """
-    output, errors = run(script, boss, "--hard 200M --soft 50M --grace 100ms --interval 20ms")
+    options = "--hard 200M --soft 50M --grace 100ms --interval 20ms"
+    output, errors = run(on_warn(script, options), *as_main(boss))
     assert output == "-15 ['began']\n['began', 'ended']\n" and "stopping" in errors, (output, errors)
 
 
@@ -115,14 +120,15 @@ def test_nothing_that_it_starts_is_counted_signaled_or_waited_for():
     boss = "hold(80); logged(1); warn_again(); logged(2); sys.exit(3)"
     for ending in ["--wait", "--grace 0s"]:
         options = f"--hard 100M --soft 50M --pause-at 50M --interval 20ms --report r.json {ending}"
-        code = start(script, boss, options, stdout=None, stderr=None).wait(PATIENCE / 2)
+        process = start(on_warn(script, options), *as_main(boss), stdout=None, stderr=None)
+        code = process.wait(PATIENCE / 2)
         strangers = [int(pid) for pid in open("log").readline().split()]
         states = [state_of(pid) for pid in strangers]
         for pid in filter(is_running, strangers):
             os.kill(pid, signal.SIGKILL)
 
         assert (code, states) == (3, ["S"] * 3) and not os.path.exists("warned"), (code, states)
-        report = json.load(open("r.json"))
+        report = saved_report()
         assert [share["name"] for share in report["shares"]] == ["boss"], report
         assert report["stops"] == report["pauses"] == [], report
         os.remove("log")
@@ -131,7 +137,7 @@ def test_nothing_that_it_starts_is_counted_signaled_or_waited_for():
 def test_a_warning_that_comes_with_the_last_stop_still_runs_it():
     script = "sleep 0.5; echo $TREECAP_HARD_KIB > log # token"
     options = "--hard 1K --grace 0s --report r.json"
-    _, errors = run(script, "time.sleep(60)", options, code=124)
+    _, errors = run(on_warn(script, options), *as_main("time.sleep(60)"), code=124)
     assert open("log").read() == "1\n"
     assert "token" not in errors + open("r.json").read(), errors
 
@@ -139,7 +145,8 @@ def test_a_warning_that_comes_with_the_last_stop_still_runs_it():
 def test_it_gets_no_other_descriptor_and_the_command_no_new_one():
     reader, writer = os.pipe()
     boss = "hold(80); print(logged(1), sorted(map(int, os.listdir('/proc/self/fd'))))"
-    output, _ = run("fds=$(cd /proc/self/fd; echo *); echo $fds > log", boss, pass_fds=[writer])
+    script = "fds=$(cd /proc/self/fd; echo *); echo $fds > log"
+    output, _ = run(on_warn(script), *as_main(boss), pass_fds=[writer])
 
     # Each listing also has the descriptor that it's read by.
     assert output == f"['0 1 2 3'] {sorted([0, 1, 2, 3, writer])}\n", output
@@ -153,14 +160,16 @@ signal.signal(signal.SIGINT, signal.SIG_IGN)
 os.killpg(0, signal.SIGINT)
 hold(80); logged(1); warn_again(); print(logged(2))
 """
-    output, _ = run("echo warned >> log; kill -KILL 0", boss, start_new_session=True)
+    script = "echo warned >> log; kill -KILL 0"
+    output, _ = run(on_warn(script), *as_main(boss), start_new_session=True)
     assert output == "['warned', 'warned']\n", output
 
 
 def start_and_find_launcher(boss, options=OPTIONS):
     """Returns after the first warning's script. The boss goes on once it's sent a line."""
     boss = "hold(80); print(*logged(1), flush=True); input()\n" + boss
-    process = start("echo $$ $PPID >> log # token", boss, options, stdin=subprocess.PIPE)
+    script = "echo $$ $PPID >> log # token"
+    process = start(on_warn(script, options), *as_main(boss), stdin=subprocess.PIPE)
     shell, launcher = map(int, process.stdout.readline().split())
     wait_until(lambda: state_of(shell) == "X")  # It isn't left a zombie.
     return process, launcher
@@ -207,8 +216,7 @@ def test_a_launcher_that_is_stuck_does_not_delay_a_stop():
 
 
 run_tests(globals())
-
-# The same holds when treecap is left a child, and so hands the run to a copy of itself.
-harness.leave_the_program_a_child()
-test_nothing_that_it_starts_is_counted_signaled_or_waited_for()
-test_it_runs_once_for_each_warning()
+run_again_in_a_copy([
+    test_nothing_that_it_starts_is_counted_signaled_or_waited_for,
+    test_it_runs_once_for_each_warning,
+])

@@ -1,6 +1,5 @@
 #!/usr/bin/env python3
 """Which real helpers are paused, and that each is resumed."""
-import json
 import os
 import re
 import resource
@@ -8,8 +7,10 @@ import signal
 import subprocess
 import time
 
-import harness
-from harness import Shell, finish, is_running, python, run, run_tests, start, state_of, wait_until
+from harness import (
+    Shell, finish, is_running, python, run, run_again_in_a_copy, run_tests, saved_report, start,
+    state_of, wait_until,
+)
 
 OPTIONS = "--hard 1G --pause-at 250M --interval 20ms --grace 0s --report r.json"
 
@@ -47,7 +48,7 @@ def is_suspended(pid):
 
 
 def pauses():
-    return json.load(open("r.json"))["pauses"]
+    return saved_report()["pauses"]
 
 
 class Tree:
@@ -241,7 +242,7 @@ def test_a_helper_that_dies_while_paused_is_announced():
     print("os._exit(3)", file=tree.process.stdin, flush=True)
     _, errors = tree.finish(3)
     assert re.findall(".*died.*", errors) == [f"treecap: mid (pid {pid}) died while paused"], errors
-    assert json.load(open("r.json"))["stops"] == []
+    assert saved_report()["stops"] == []
 
 
 def test_so_is_one_that_is_still_dying_when_it_is_resumed():
@@ -341,10 +342,5 @@ def test_a_job_that_no_shell_could_resume_still_ignores_ctrl_z():
     tree.finish()
 
 
-# Whatever runs this script may have left it ignored, and treecap would leave it so.
-signal.signal(signal.SIGHUP, signal.SIG_DFL)
 run_tests(globals())
-
-# Signals also end pausing when treecap is left a child, and so hands the run to a copy of itself.
-harness.leave_the_program_a_child()
-test_a_signal_that_would_kill_treecap_ends_pausing()
+run_again_in_a_copy([test_a_signal_that_would_kill_treecap_ends_pausing])

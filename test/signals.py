@@ -6,8 +6,7 @@ import signal
 import time
 from subprocess import PIPE, check_output
 
-import harness
-from harness import Shell, finish, python, run_tests, start
+from harness import Shell, finish, python, run_again_in_a_copy, run_tests, start, tests_in, treecap
 
 COUNT = """
 wanted = [signal.Signals[sys.argv[1]]]
@@ -123,7 +122,7 @@ def test_the_witness_leaves_no_zombie():
     script = f"""
 import ctypes, subprocess
 ctypes.CDLL(None).prctl(36, 1, 0, 0, 0)  # PR_SET_CHILD_SUBREAPER
-for command in ["true", "./missing"]: subprocess.run([{harness.PROGRAM!r}, "--hard", "1G", command])
+for command in ["true", "./missing"]: subprocess.run({treecap("--hard 1G")!r} + [command])
 print(open(f"/proc/self/task/{{os.getpid()}}/children").read())
 """
     assert check_output(python(script)) == b"\n"
@@ -155,13 +154,5 @@ def test_job_control_in_an_interactive_shell():
     shell.exit()
 
 
-# Whatever runs this script may have left these ignored, which the commands would inherit.
-for inherited in [signal.SIGINT, signal.SIGQUIT, signal.SIGHUP]:
-    signal.signal(inherited, signal.SIG_DFL)
 run_tests(globals())
-
-# All of that holds too when treecap is left a child, and so hands the run to a copy of itself.
-os.mkdir("in_a_copy")
-os.chdir("in_a_copy")
-harness.leave_the_program_a_child()
-run_tests(globals())
+run_again_in_a_copy(tests_in(globals()))

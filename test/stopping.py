@@ -1,10 +1,9 @@
 #!/usr/bin/env python3
 """Which real processes are stopped at the hard ceiling."""
-import json
 import os
 import re
 
-from harness import finish, peak_of, python, run, run_tests, start, wait_until
+from harness import finish, peak_of, python, run, run_tests, saved_report, start, wait_until
 
 OPTIONS = "--hard 200M --interval 10ms"
 
@@ -29,7 +28,7 @@ def test_only_the_largest_helper_goes():
 
 def test_the_json_report():
     _, errors = run(OPTIONS + " --top 1 --report r.json", *python(THREE_HELPERS))
-    report = json.load(open("r.json"))
+    report = saved_report()
     assert sum(share["kib"] for share in report["shares"]) == report["peak_kib"] > 200 << 10
     assert report["peak_kib"] / 1024 == peak_of(errors)[0] and report["exit_code"] == 0
     assert [share["name"] for share in report["shares"]][:2] == ["large", "medium"], report
@@ -109,7 +108,7 @@ def test_forks_do_not_hide_the_main_process_from_its_own_limit():
     assert output == "", errors
 
     # The message and both reports give the amount that passed the limit.
-    stop = json.load(open("r.json"))["stops"][0]
+    stop = saved_report()["stops"][0]
     mib = stop["process"]["kib"] / 1024
     assert stop["reason"] == "over_own_limit" and 120 <= mib < 140, stop
     shown = re.findall(r"boss \(pid \d+\) at (\S+) MiB .*: it has passed its own limit", errors)
@@ -224,7 +223,7 @@ def test_a_full_error_pipe_does_not_hold_up_the_ceiling():
 def test_a_closed_error_pipe_does_not_end_the_run():
     reader, writer = os.pipe()
     os.close(reader)
-    finish(start(OPTIONS, *python(TWO_HOGS_IN_TURN), stderr=writer), 0)
+    run(OPTIONS, *python(TWO_HOGS_IN_TURN), stderr=writer)
 
 
 run_tests(globals())

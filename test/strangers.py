@@ -1,11 +1,10 @@
 #!/usr/bin/env python3
 """Real processes that the command didn't start are neither counted nor signaled."""
-import json
 import os
 import signal
 import subprocess
 
-from harness import PATIENCE, PROGRAM, is_running, python, run_tests
+from harness import PATIENCE, is_running, python, run_tests, saved_report, treecap
 
 # Starts two strangers, each over the ceiling by itself, and then becomes treecap. One is its child
 # from the start, and the other is once the command has ended its parent. A warning or a stop would
@@ -33,8 +32,8 @@ time.sleep(60)
 
 
 def test_strangers_outlast_a_warning_a_stop_and_the_end_of_the_run():
-    options = "--hard 50M --interval 10ms --grace 0s --keep leftover --report r.json".split()
-    command = [*python(STRANGERS), PROGRAM, *options, *python(COMMAND)]
+    options = "--hard 50M --interval 10ms --grace 0s --keep leftover --report r.json"
+    command = [*python(STRANGERS), *treecap(options, *python(COMMAND))]
     code = subprocess.run(command, timeout=PATIENCE).returncode
     strangers = [int(pid) for pid in open("strangers").read().split()]
     survivors = [pid for pid in strangers if is_running(pid)]
@@ -42,7 +41,7 @@ def test_strangers_outlast_a_warning_a_stop_and_the_end_of_the_run():
         os.kill(pid, signal.SIGKILL)
 
     assert code == 124 and survivors == strangers and not os.path.exists("warned")
-    report = json.load(open("r.json"))
+    report = saved_report()
     assert [share["name"] for share in report["shares"]] == ["boss", "leftover"], report
 
 
@@ -52,8 +51,8 @@ def test_a_stranger_that_is_started_and_orphaned_between_samples_is_left_alone()
         exec "$@"
     """
     command = "touch started; until [ -e stranger ]; do sleep 0.01; done"
-    treecap = [PROGRAM, *"--hard 1G --interval 1h --grace 0s sh -c".split(), "sleep 0.3; " + command]
-    subprocess.run(["sh", "-c", shell, "sh", *treecap], timeout=PATIENCE, check=True)
+    watched = treecap("--hard 1G --interval 1h --grace 0s", "sh", "-c", "sleep 0.3; " + command)
+    subprocess.run(["sh", "-c", shell, "sh", *watched], timeout=PATIENCE, check=True)
     stranger = int(open("stranger").read())
     assert is_running(stranger)
     os.kill(stranger, signal.SIGKILL)

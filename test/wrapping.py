@@ -6,8 +6,7 @@ import signal
 import subprocess
 import sys
 
-import harness
-from harness import finish, run, run_tests, start
+from harness import finish, run, run_again_in_a_copy, run_tests, start, tests_in, treecap
 
 ROOMY = "--hard 4G"
 
@@ -20,13 +19,13 @@ def test_streams_arguments_and_exit_code_pass_through():
 
 
 def test_an_argument_need_not_be_text():
-    output, _ = finish(start(ROOMY, "printf", "%s", b"caf\xe9", text=False), 0)
+    output, _ = run(ROOMY, "printf", "%s", b"caf\xe9", text=False)
     assert output == b"caf\xe9", output
 
 
 def test_other_descriptors_pass_through():
     reader, writer = os.pipe()
-    finish(start(ROOMY, "sh", "-c", f"echo hi > /dev/fd/{writer}", pass_fds=[writer]), 0)
+    run(ROOMY, "sh", "-c", f"echo hi > /dev/fd/{writer}", pass_fds=[writer])
     assert os.read(reader, 9) == b"hi\n"
 
 
@@ -87,7 +86,8 @@ sys.exit(40 + count)
 """
     pid, terminal = pty.fork()
     if pid == 0:
-        os.execv(harness.PROGRAM, [harness.PROGRAM, *ROOMY.split(), sys.executable, "-c", script])
+        command = treecap(ROOMY, sys.executable, "-c", script)
+        os.execv(command[0], command)
     os.write(terminal, b"hello\n")
     shown = b""
     while b"HELLO" not in shown:
@@ -96,13 +96,5 @@ sys.exit(40 + count)
     assert os.waitstatus_to_exitcode(os.waitpid(pid, 0)[1]) == 41
 
 
-# Whatever runs this script may have left these ignored, which the commands would inherit.
-for inherited in [signal.SIGINT, signal.SIGQUIT, signal.SIGHUP]:
-    signal.signal(inherited, signal.SIG_DFL)
 run_tests(globals())
-
-# All of that holds too when treecap is left a child, and so hands the run to a copy of itself.
-os.mkdir("in_a_copy")
-os.chdir("in_a_copy")
-harness.leave_the_program_a_child()
-run_tests(globals())
+run_again_in_a_copy(tests_in(globals()))
