@@ -36,6 +36,13 @@ def helper(name, mib=0, on_term=signal.SIG_DFL, then=lambda: None):
     return pid
 
 
+def lose_first_thread(then=lambda: time.sleep(60)):
+    """Ends the calling thread, and leaves the process to another, which calls `then`."""
+    import ctypes, threading  # Other commands stay smaller without these.
+    threading.Thread(target=then).start()
+    ctypes.CDLL(None).pthread_exit(0)
+
+
 def end(pids):
     for pid in pids:
         os.kill(pid, signal.SIGKILL)

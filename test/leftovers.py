@@ -85,11 +85,8 @@ def test_wait_lets_a_helper_finish():
 
 def test_wait_lasts_for_a_helper_whose_first_thread_has_exited():
     script = """
-import ctypes, threading
 def work(): time.sleep(0.5); print("done", flush=True); os._exit(0)
-if os.fork() == 0:
-    threading.Thread(target=work).start()
-    ctypes.CDLL(None).pthread_exit(0)
+if os.fork() == 0: lose_first_thread(then=work)
 """
     assert run(OPTIONS + " --grace 0s --wait", *python(script))[0] == "done\n"
 

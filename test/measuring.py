@@ -107,10 +107,8 @@ time.sleep(1.5)
 
 def test_memory_counts_after_the_first_thread_exits():
     total, _ = measure("""
-import ctypes, threading
 def work(): time.sleep(0.3); hold(50); time.sleep(1); os._exit(0)
-threading.Thread(target=work).start()
-ctypes.CDLL(None).pthread_exit(0)
+lose_first_thread(then=work)
 """)
     assert 50 <= total < 70, total
 

@@ -17,7 +17,6 @@ OPTIONS = "--hard 1G --pause-at 250M --interval 20ms --grace 0s --report r.json"
 # The main process runs each line that it reads, and answers with its value. It survives any signal
 # that it can.
 BOSS = """
-import ctypes, threading
 for number in signal.valid_signals() - {signal.SIGKILL, signal.SIGSTOP}:
     signal.signal(number, lambda *_: None)
 
@@ -28,10 +27,6 @@ def clean_up(*_):
 
 def have_a_child():
     if os.fork() == 0: os.execvp("sleep", ["sleep", "60"])
-
-def lose_first_thread():
-    threading.Thread(target=time.sleep, args=[60]).start()
-    ctypes.CDLL(None).pthread_exit(0)
 
 def outlive_boss(boss=os.getpid()):
     while os.getppid() == boss: time.sleep(0.01)
@@ -258,10 +253,10 @@ def test_so_is_one_that_is_still_dying_when_it_is_resumed():
         assert tree.finish()[1].count("died while paused") == 1
 
 
-def write_hog():
-    """`./hog MIB WORD` holds that memory until there's a file named go, and then prints the word."""
-    with open("hog", "w") as hog:
-        hog.write("""#!/usr/bin/env python3
+def write_waiter():
+    """`./waiter MIB WORD` holds that memory until there's a file named go, and then prints the word."""
+    with open("waiter", "w") as waiter:
+        waiter.write("""#!/usr/bin/env python3
 import os, sys, time
 held = b'x' * (int(sys.argv[1]) << 20)
 open(sys.argv[2], "w").close()
@@ -269,14 +264,14 @@ for _ in range(1200):
     if not os.path.exists("go"): time.sleep(.05)
 os.write(1, sys.argv[2].encode() + b"\\n")
 """)
-    os.chmod("hog", 0o755)
+    os.chmod("waiter", 0o755)
 
 
 def logged(text):
     return os.path.exists("log") and text in open("log").read()
 
 
-def let_hogs_finish():
+def let_waiters_finish():
     """Returns what the command printed."""
     time.sleep(0.3)
     open("go", "w").close()
@@ -284,30 +279,32 @@ def let_hogs_finish():
     return sorted(re.findall(r"^(?:A|B|end)$", open("log").read(), re.MULTILINE))
 
 
-TWO_HOGS = "--hard 1G --pause-at 50M sh -c './hog 80 A & ./hog 60 B & wait; echo end' > log 2>&1"
+TWO_WAITERS = (
+    "--hard 1G --pause-at 50M sh -c './waiter 80 A & ./waiter 60 B & wait; echo end' > log 2>&1"
+)
 
 
 def test_a_paused_helper_outlives_the_shell_that_disowned_its_job():
-    write_hog()
+    write_waiter()
     shell = Shell()
-    shell.type(f"$T {TWO_HOGS} & disown\n")
+    shell.type(f"$T {TWO_WAITERS} & disown\n")
     wait_until(lambda: logged("pausing"))
     shell.exit()
-    assert let_hogs_finish() == ["A", "B", "end"], open("log").read()
+    assert let_waiters_finish() == ["A", "B", "end"], open("log").read()
 
 
 def test_no_paused_helper_dies_however_its_job_loses_the_shell():
     jobs = [
-        [f"$T {TWO_HOGS}\n", "\x1a", "bg; disown\n"],
-        [f"true | $T {TWO_HOGS} | cat & disown\n"],
-        [f"sh -c 'sleep 0.1 & exec \"$@\"' sh $T {TWO_HOGS} & disown\n"],
-        [f"($T {TWO_HOGS}; true) & disown\n"],
-        [f"trap '' USR1; $T {TWO_HOGS} & disown\n", "kill -USR1 -$!\n"],
+        [f"$T {TWO_WAITERS}\n", "\x1a", "bg; disown\n"],
+        [f"true | $T {TWO_WAITERS} | cat & disown\n"],
+        [f"sh -c 'sleep 0.1 & exec \"$@\"' sh $T {TWO_WAITERS} & disown\n"],
+        [f"($T {TWO_WAITERS}; true) & disown\n"],
+        [f"trap '' USR1; $T {TWO_WAITERS} & disown\n", "kill -USR1 -$!\n"],
     ]
     for number, (line, *later_keys) in enumerate(jobs):
         os.mkdir(str(number))
         os.chdir(str(number))
-        write_hog()
+        write_waiter()
         shell = Shell()
         shell.type(line)
         wait_until(lambda: logged("pausing"))
@@ -315,21 +312,22 @@ def test_no_paused_helper_dies_however_its_job_loses_the_shell():
             shell.type(keys)
             time.sleep(0.3)
         shell.exit()
-        assert let_hogs_finish() == ["A", "B", "end"], (line, open("log").read())
+        assert let_waiters_finish() == ["A", "B", "end"], (line, open("log").read())
         os.chdir("..")
 
 
 def test_no_paused_helper_dies_when_a_group_that_the_command_made_loses_its_parent():
-    script = "timeout 60 ./hog 80 A & timeout 60 ./hog 60 B & until [ -e A -o -e B ]; do sleep .1; done"
+    script = "timeout 60 ./waiter 80 A & timeout 60 ./waiter 60 B & "
+    script += "until [ -e A -o -e B ]; do sleep .1; done"
     for place, is_paused in [("env", True), ("setsid", False)]:
         os.mkdir(place)
         os.chdir(place)
-        write_hog()
+        write_waiter()
         options = "--hard 1G --wait --pause-at 50M --interval 20ms"
         with open("log", "a") as log:
             job = start(options, place, "sh", "-c", script + "; sleep 1; echo end", stdout=log, stderr=log)
         wait_until(lambda: logged("end\n"))
-        assert let_hogs_finish() == ["A", "B", "end"], (place, open("log").read())
+        assert let_waiters_finish() == ["A", "B", "end"], (place, open("log").read())
         assert logged("pausing") == is_paused and job.wait() == 0, (place, open("log").read())
         os.chdir("..")
 

@@ -165,11 +165,8 @@ os.read(reader, 1)
 
 def test_a_helper_whose_first_thread_has_exited_is_stopped():
     script = """
-import ctypes, threading
 def work(): time.sleep(0.3); hold(210); time.sleep(60)
-if os.fork() == 0:
-    threading.Thread(target=work).start()
-    ctypes.CDLL(None).pthread_exit(0)
+if os.fork() == 0: lose_first_thread(then=work)
 sys.exit(os.wait()[1])
 """
     run(OPTIONS, *python(script), code=15)
@@ -177,15 +174,14 @@ sys.exit(os.wait()[1])
 
 def test_a_helper_is_still_kept_after_its_first_thread_exits():
     script = """
-import ctypes, threading
 def work(): time.sleep(0.3); hold(210); time.sleep(60)
 if os.fork() == 0:
     rename("precious")
-    threading.Thread(target=work).start()
-    ctypes.CDLL(None).pthread_exit(0)
+    lose_first_thread(then=work)
 os.wait()
 """
-    _, errors = run(OPTIONS + " --grace 0s --keep *ctypes*", *python(script), code=124)
+    # Only the command line can match this pattern.
+    _, errors = run(OPTIONS + " --grace 0s --keep *lose_first_thread*", *python(script), code=124)
     assert stopped(errors) == ["boss", "precious"], errors
     assert errors.endswith("it has outlived the main process\n"), errors
 
