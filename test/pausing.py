@@ -35,6 +35,7 @@ def outlive_boss(boss=os.getpid()):
     os._exit(0)
 
 for line in sys.stdin: print(eval(line), flush=True)
+os._exit(0)  # Python's own exit drops the handlers, while treecap may still be holding a signal.
 """
 
 
