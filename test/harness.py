@@ -80,14 +80,13 @@ def wait_until(condition):
         time.sleep(0.01)
 
 
-class Shell:
-    """An interactive bash on a terminal of its own, in which $T is the program."""
+class Terminal:
+    """A command on a terminal of its own."""
 
-    def __init__(self):
+    def __init__(self, command, **variables):
         self.pid, self.terminal = pty.fork()
         if self.pid == 0:
-            env = {**os.environ, "T": PROGRAM, "HISTFILE": "", "TERM": "dumb"}
-            os.execvpe("bash", ["bash", "--norc", "-i"], env)
+            os.execvpe(command[0], command, {**os.environ, **variables})
         self.unread = ""
 
     def type(self, keys):
@@ -100,10 +99,22 @@ class Shell:
             self.unread += os.read(self.terminal, 999).decode()
         self.unread = self.unread.split(text, 1)[1]
 
+    def wait(self):
+        """Waits for the command to end, and returns its exit code."""
+        _, status = os.waitpid(self.pid, 0)
+        os.close(self.terminal)
+        return os.waitstatus_to_exitcode(status)
+
+
+class Shell(Terminal):
+    """An interactive bash, in which $T is the program."""
+
+    def __init__(self):
+        super().__init__(["bash", "--norc", "-i"], T=PROGRAM, HISTFILE="", TERM="dumb")
+
     def exit(self):
         self.type("exit\n")
-        os.waitpid(self.pid, 0)
-        os.close(self.terminal)
+        self.wait()
 
 
 def tests_in(names):

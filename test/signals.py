@@ -3,10 +3,13 @@
 import os
 import random
 import signal
+import sys
 import time
 from subprocess import PIPE, check_output
 
-from harness import Shell, finish, python, run_again_in_a_copy, run_tests, start, tests_in, treecap
+from harness import (
+    Shell, Terminal, finish, python, run_again_in_a_copy, run_tests, start, tests_in, treecap,
+)
 
 COUNT = """
 wanted = [signal.Signals[sys.argv[1]]]
@@ -23,6 +26,15 @@ def times_received(name, send, options="--hard 1G", **popen):
     job.stdout.readline()
     send(job.pid, signal.Signals[name])
     return int(finish(job, 0)[0])
+
+
+def test_signals_reach_the_command():
+    for name in ["TERM", "INT", "HUP", "QUIT", "USR1", "USR2"]:
+        script = f"trap 'exit 9' {name}; echo ready; for i in $(seq 999); do sleep 0.05; done"
+        process = start("--hard 4G", "sh", "-c", script, start_new_session=True)
+        process.stdout.readline()
+        process.send_signal(getattr(signal, "SIG" + name))
+        finish(process, 9)
 
 
 def test_a_signal_to_the_job():
@@ -126,6 +138,22 @@ for command in ["true", "./missing"]: subprocess.run({treecap("--hard 1G")!r} + 
 print(open(f"/proc/self/task/{{os.getpid()}}/children").read())
 """
     assert check_output(python(script)) == b"\n"
+
+
+def test_the_command_reads_the_terminal_and_gets_ctrl_c_once():
+    script = """
+import signal, sys
+signal.pthread_sigmask(signal.SIG_BLOCK, [signal.SIGINT])
+print(input().upper(), flush=True)
+count = 0
+while signal.sigtimedwait([signal.SIGINT], 0.5 if count else 60): count += 1
+sys.exit(40 + count)
+"""
+    terminal = Terminal(treecap("--hard 4G", sys.executable, "-c", script))
+    terminal.type("hello\n")
+    terminal.shows("HELLO")
+    terminal.type("\x03")
+    assert terminal.wait() == 41
 
 
 def test_job_control_in_an_interactive_shell():

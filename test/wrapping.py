@@ -1,12 +1,10 @@
 #!/usr/bin/env python3
 """A command that stays under its ceiling runs as it would without the wrapper."""
 import os
-import pty
 import signal
 import subprocess
-import sys
 
-from harness import finish, run, run_again_in_a_copy, run_tests, start, tests_in, treecap
+from harness import finish, run, run_again_in_a_copy, run_tests, start, tests_in
 
 ROOMY = "--hard 4G"
 
@@ -64,36 +62,6 @@ def test_the_commands_own_options_are_not_the_wrappers():
 def test_a_report_that_cannot_be_saved():
     _, errors = run(ROOMY + " --report missing/r.json", "false", code=125)
     assert "ended with code 1, but its report wasn't saved" in errors, errors
-
-
-def test_signals_reach_the_command():
-    for name in ["TERM", "INT", "HUP", "QUIT", "USR1", "USR2"]:
-        script = f"trap 'exit 9' {name}; echo ready; for i in $(seq 999); do sleep 0.05; done"
-        process = start(ROOMY, "sh", "-c", script, start_new_session=True)
-        process.stdout.readline()
-        process.send_signal(getattr(signal, "SIG" + name))
-        finish(process, 9)
-
-
-def test_the_command_reads_the_terminal_and_gets_ctrl_c_once():
-    script = """
-import signal, sys
-signal.pthread_sigmask(signal.SIG_BLOCK, [signal.SIGINT])
-print(input().upper(), flush=True)
-count = 0
-while signal.sigtimedwait([signal.SIGINT], 0.5 if count else 60): count += 1
-sys.exit(40 + count)
-"""
-    pid, terminal = pty.fork()
-    if pid == 0:
-        command = treecap(ROOMY, sys.executable, "-c", script)
-        os.execv(command[0], command)
-    os.write(terminal, b"hello\n")
-    shown = b""
-    while b"HELLO" not in shown:
-        shown += os.read(terminal, 999)
-    os.write(terminal, b"\x03")
-    assert os.waitstatus_to_exitcode(os.waitpid(pid, 0)[1]) == 41
 
 
 run_tests(globals())
