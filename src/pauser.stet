@@ -39,6 +39,8 @@ pub fn Pauser.observe(edit self, sample: Sample) {
   running =
     Map.of(sample.members.filter(member => not member.is_suspended), member => (member.id, member))
   for place in copy @line.places {
+    invariant keeps_count(self, old self)
+
     if running.get(place.id) is some(helper) { @pause(helper) }
   }
 }

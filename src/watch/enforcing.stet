@@ -90,7 +90,6 @@ fn Watch.check(edit self) {
   proposal = with_second_look(() => @propose_stop(), when: found => found is not none)
   if proposal is some(stop) {
     prove pauser.keeps_count(@pauser, old @pauser)
-    prove was_sampled(stop.verdict.victim.id)
     @stop(stop)
   } else {
     prove pauser.keeps_count(@pauser, old @pauser)
@@ -100,6 +99,7 @@ fn Watch.check(edit self) {
 
 // Takes a sample, and returns the stop that it calls for.
 fn Watch.propose_stop(edit self) -> Stop? {
+  claim if result is some(stop) { was_sampled(stop.verdict.victim.id) }
   claim @unstoppable == old @unstoppable
 
   sample = try @measure()
@@ -112,13 +112,17 @@ fn Watch.stop(edit self, stop: Stop) {
   claim before Tree.signal(id, _) { id == stop.verdict.victim.id }
   claim lists_just_the_signaled(@history.stops, old @history.stops)
 
-  // It doesn't just wait for the victim to end.
+  // It doesn't just wait for the victim to end, and it keeps sampling while it does.
   claim before Tree.let_run(_) { Tree.signal(stop.verdict.victim.id, :terminate) called }
+  claim before Tree.let_run(duration) {
+    duration <= 20ms and after Tree.let_run(_) returned _ { Tree.measure called }
+  }
 
   // It returns only once the victim has ended and its memory is free, or has been given up on.
   claim has_ended(stop.verdict.victim.id) or was_given_up_on(stop.verdict.victim.id)
 
   // It gives up only on a process that can't be signaled, or that outlives SIGKILL.
+  claim adds_only_the_given_up(@unstoppable, old @unstoppable)
   claim before Watch.give_up_on(_, target, _) {
     Tree.signal(target.id) returned :refused(_) or has_outlived_sigkill(target.id)
   }

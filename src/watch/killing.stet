@@ -16,6 +16,7 @@ fn Watch.kill_after_grace(edit self, targets: [Member], total_kib: Int) {
 
   // It returns only once each of them has ended, or has been given up on.
   claim every target in targets { has_ended(target.id) or was_given_up_on(target.id) }
+  claim adds_only_the_given_up(@unstoppable, old @unstoppable)
 
   // A grace period mustn't be the time in which the machine freezes. So it ends early if the tree
   // grows by another tenth of the ceiling.
