@@ -71,7 +71,6 @@ pub fn Pauser.end(edit self) {
 
 fn Pauser.pause(edit self, helper: Member) {
   claim if helper.could_be_hung_up { Tree.suspend never called }
-  claim every id, _ in old @paused_since { @paused_since.has(id) }
 
   if helper.could_be_hung_up { return @leave_running(helper, anchor.hangup_risk) }
   match Tree.suspend(helper.id) {

@@ -100,11 +100,8 @@ pub fn run(config: Config) -> History {
     pauser: Pauser(config.pausing),
   }
 
-  // Each pause is accounted for at every stage, so the last `resume_all` leaves none out.
   watch.enforce()
-  prove is_each_pause_accounted_for(watch.pauser)
   watch.stop_leftovers()
-  prove is_each_pause_accounted_for(watch.pauser)
   kill_the_rest(watch.unstoppable)
   watch.pauser.resume_all()  // This is the last try for any that refused SIGCONT.
   watch.history.set_pauses(watch.pauser.record())

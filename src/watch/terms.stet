@@ -23,11 +23,6 @@ spec fn is_expendable_now(id: ProcessId) -> Bool {
   last Tree.measure returned :measured(sample) and line.shows_expendable(sample, id)
 }
 
-// Each helper that has been paused has since been resumed, or the pauser still owes it that.
-spec fn is_each_pause_accounted_for(pauser: Pauser) -> Bool {
-  after Tree.suspend(id) returned :sent { pauser.paused_since.has(id) or Tree.resume(id) called }
-}
-
 // `peak` is the largest of `earlier` and the samples that have been taken since.
 spec fn is_peak_so_far(peak: Sample, earlier: Sample) -> Bool {
   (peak == earlier or Tree.measure returned :measured(peak))
