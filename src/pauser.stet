@@ -57,7 +57,11 @@ pub fn Pauser.release_victim(edit self, id: ProcessId) {
 pub fn Pauser.waive_death_notices(edit self) { @needs_no_death_notice.extend(@paused_since.keys()) }
 
 pub fn Pauser.resume_all(edit self) {
+  // Each paused helper is tried, no other process is, and none is taken on.
   claim every id, _ in old @paused_since { Tree.resume(id) called }
+  claim before Tree.resume(id) { (old @paused_since).has(id) }
+  claim every id, _ in @paused_since { (old @paused_since).has(id) }
+  claim @pausing == old @pausing
 
   @line.clear()
   @resume_those_out_of_line()

@@ -89,6 +89,11 @@ fn Watch.kill_latecomers(edit self) {
 // Kills the helpers that samples have missed, and any that the leftovers started as they ended,
 // which would do the same if they had the time.
 fn kill_the_rest(unstoppable: [ProcessId]) {
+  // It returns only when the system says that no helper is left, or SIGKILL has failed.
+  claim last Tree.has_orphans returned false
+    or last Tree.kill_orphans returned :refused(_)
+    or (Tree.kill_orphans called and has_clock_advanced_by(10s))
+
   started = Clock.monotonic()
   var has_killed = false
   while Tree.has_orphans() {
